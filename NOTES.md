@@ -1,0 +1,14 @@
+# Notes
+
+## Open questions
+- **Does anyone own the order of a keyed list?** The spec doesn't say. We assume not, so that writers who list the same items differently neither conflict nor keep reordering them. A list whose order matters should be left unkeyed.
+- **May a forced submission remove fields that it doesn't name?** If it replaces an object or a keyed list with another kind of value, what was inside has nowhere to go. We assume that it may. Without force, each such field of another writer's is reported as a conflict.
+
+## What must always hold
+1. Nobody changes or removes my field, or takes it from me, unless they force it.
+2. A submission that conflicts changes nothing, and tells me every field that's in the way. One that doesn't conflict is never refused as a conflict.
+3. Once my submission is accepted, the record has everything that I declared, and I own that and nothing else.
+4. A field that I leave out goes if I was its last owner, and stays as it is if I wasn't.
+5. Forcing takes only the fields that conflict. Those that we agree on stay shared.
+6. Submitting the same declaration twice leaves the record and its ownership unchanged.
+7. Every field has an owner, who also owns the objects and list items around it, so nothing that I own is lost when someone else lets go.
