@@ -7,13 +7,95 @@ pub data Field { value: Value, owners: Set<Text> }
 
 // The fields are in the order that they entered the record.
 pub type Table { pub readonly fields: Map<FieldPath, Field> }
+  // Every field has an owner.
+  claim every _, field in @fields { not field.owners.is_empty() }
+  // A field's owners also own everything around it, and that has room for it.
+  claim every path, field in @fields {
+    every depth in 1..path.size { encloses(@fields.get(path[..depth]), path[depth], field) }
+  }
+
+// The other writers' fields that kept a declaration from being accepted.
+pub data Blocked { paths: List<FieldPath> }
 
 pub fn Table.new() -> Table { Table { fields: Map() } }
 
+// Returns the table with this declaration in place of the writer's last one.
+pub fn Table.submit(self, writer: Str, declaration: Declaration, force: Bool) -> Table
+    fails Blocked {
+  // It's refused just when it's unforced, and gives another writer's field a different value.
+  claim fails
+    == (not force and any path, _ in @fields {
+      @has_other_owner(path, writer) and @differs(path, declaration)
+    })
+
+  // A refusal lists the other writers' fields that would be overwritten, and no others.
+  claim if fails Blocked(blocked) {
+    every path: FieldPath {
+      blocked.paths.has(path)
+        == (@has_other_owner(path, writer) and @is_overwritten(path, declaration))
+    }
+  }
+
+  // Without force, no other writer loses a field or sees its value change.
+  claim if succeeds and not force {
+    every path, field in @fields {
+      every owner in field.owners {
+        owner == writer or (result.owns(owner, path) and result.value_at(path) == field.value)
+      }
+    }
+  }
+
+  // The record has all that was declared, and the writer owns that and nothing else.
+  claim if succeeds { result.follows(writer, declaration) }
+
+  // Other writers gain nothing. Even by force, they lose only what's overwritten.
+  claim if succeeds {
+    every path: FieldPath {
+      every other: Text {
+        other == writer
+          or result.owns(other, path)
+            == (@owns(other, path) and not @is_overwritten(path, declaration))
+      }
+    }
+  }
+
+  // A field that's left out stays as it is while another writer owns it, and otherwise goes.
+  claim if succeeds {
+    every path: FieldPath {
+      if not declaration.values.has(path) {
+        if @has_other_owner(path, writer) and not @is_overwritten(path, declaration) {
+          result.value_at(path) == @value_at(path)
+        } else {
+          not result.fields.has(path)
+        }
+      }
+    }
+  }
+
+  if not force {
+    paths = @conflicts(writer, declaration)
+    if not paths.is_empty() { fail Blocked { paths } }
+  }
+
+  @overridden(writer, declaration)
+}
+
 // Returns the fields that this declaration would take from other writers.
-pub fn Table.conflicts(self, writer: Str, declaration: Declaration) -> List<FieldPath> {
+fn Table.conflicts(self, writer: Str, declaration: Declaration) -> List<FieldPath> {
+  claim every path: FieldPath {
+    result.has(path) == (@has_other_owner(path, writer) and @is_overwritten(path, declaration))
+  }
+
   var paths = List<FieldPath>()
   for path, field in @fields {
+    invariant every each: FieldPath {
+      paths.has(each)
+        == (not _rest.has(each)
+          and @has_other_owner(each, writer)
+          and @is_overwritten(each, declaration))
+    }
+
+    proof ruled_out_if_overwritten(self, path, declaration)
     if field.owners.any(owner => owner != writer) and declaration.rules_out(path, field.value) {
       paths.push(path)
     }
@@ -23,33 +105,147 @@ pub fn Table.conflicts(self, writer: Str, declaration: Declaration) -> List<Fiel
 }
 
 // Returns the table with this declaration in place of the writer's last one, whatever conflicts.
-pub fn Table.overridden(self, writer: Str, declaration: Declaration) -> Table {
+fn Table.overridden(self, writer: Str, declaration: Declaration) -> Table {
+  claim every path: FieldPath { @becomes(path, result.fields.get(path), writer, declaration) }
+
   var fields = Map<FieldPath, Field>()
-  for path, field in @fields {
-    if field_after(path, field, writer, declaration) is some(kept) { fields[path] = kept }
+  for path, _ in @fields {
+    invariant every each: FieldPath {
+      if @fields.has(each) and not _rest.has(each) {
+        @becomes(each, fields.get(each), writer, declaration)
+      } else {
+        not fields.has(each)
+      }
+    }
+
+    if @field_after(path, writer, declaration) is some(kept) { fields[path] = kept }
   }
 
-  for path, value in declaration.values {
-    if not fields.has(path) { fields[path] = Field { value, owners: only(writer) } }
+  for path, _ in declaration.values {
+    invariant every each: FieldPath {
+      if @fields.has(each) or not _rest.has(each) {
+        @becomes(each, fields.get(each), writer, declaration)
+      } else {
+        not fields.has(each)
+      }
+    }
+
+    if not @fields.has(path) and @field_after(path, writer, declaration) is some(added) {
+      fields[path] = added
+    }
+  }
+
+  prove every path, field in fields {
+    every depth in 1..path.size { encloses(fields.get(path[..depth]), path[depth], field) }
+  } by {
+    stays_enclosed(self, path, depth, field, fields.get(path[..depth]), writer, declaration)
   }
 
   Table { fields }
 }
 
-// Returns what becomes of a field that's already in the record, or none if it's removed.
-fn field_after(path: [Step], field: Field, writer: Str, declaration: Declaration) -> Field? {
-  var owners = if declaration.rules_out(path, field.value) { Set<Text>() } else { field.owners }
+// Returns the field at this path once the declaration is accepted, or none if there won't be one.
+fn Table.field_after(self, path: [Step], writer: Str, declaration: Declaration) -> Field? {
+  claim @becomes(path, result, writer, declaration)
+
+  var owners = Set<Text>()
+  if @fields.get(path) is some(field) and not declaration.rules_out(path, field.value) {
+    owners = field.owners
+  }
+
   if declaration.values.get(path) is some(value) {
     owners.add(writer)
     return Field { value, owners }
   }
 
   owners.swap_remove(writer)
-  if owners.is_empty() { none } else { Field { value: field.value, owners } }
+  if owners.is_empty() { none } else { Field { value: @fields[path].value, owners } }
 }
 
-fn only(writer: Str) -> Set<Text> {
-  var owners = Set<Text>()
-  owners.add(writer)
-  owners
+// The claims are written in terms of these definitions.
+
+// Whether `around` can be stepped into by `step`, and is owned by all of the inner field's owners.
+pub spec fn encloses(around: Field?, step: Step, inner: Field) -> Bool {
+  around is some(outer)
+    and outer.value == step.container()
+    and every owner in inner.owners { outer.owners.has(owner) }
+}
+
+pub spec fn Table.value_at(self, path: [Step]) -> Value? { @fields.get(path)?.value }
+
+pub spec fn Table.owns(self, writer: Str, path: [Step]) -> Bool {
+  @fields.get(path) is some(field) and field.owners.has(writer)
+}
+
+pub spec fn Table.has_other_owner(self, path: [Step], writer: Str) -> Bool {
+  @fields.get(path) is some(field) and any owner in field.owners { owner != writer }
+}
+
+// Whether the record and the declaration both have this field, with different values.
+pub spec fn Table.differs(self, path: [Step], declaration: Declaration) -> Bool {
+  @fields.get(path) is some(field)
+    and declaration.values.get(path) is some(value)
+    and value != field.value
+}
+
+// Whether the declaration changes the value of this field, or of one around it.
+pub spec fn Table.is_overwritten(self, path: [Step], declaration: Declaration) -> Bool {
+  @differs(path, declaration) or any depth in 1..path.size { @differs(path[..depth], declaration) }
+}
+
+// Whether the record has all of the declaration, and the writer owns that and nothing else.
+pub spec fn Table.follows(self, writer: Str, declaration: Declaration) -> Bool {
+  (every path, value in declaration.values { @value_at(path) == value and @owns(writer, path) })
+    and every path, field in @fields {
+      if field.owners.has(writer) { declaration.values.has(path) }
+    }
+}
+
+// Whether `after` is what an accepted declaration has to leave at this path.
+spec fn Table.becomes(
+  self,
+  path: [Step],
+  after: Field?,
+  writer: Str,
+  declaration: Declaration,
+) -> Bool {
+  field = after
+    else return not declaration.values.has(path)
+      and (not @has_other_owner(path, writer) or @is_overwritten(path, declaration))
+
+  not field.owners.is_empty()
+    and some(field.value) == (declaration.values.get(path) else @value_at(path))
+    and field.owners.has(writer) == declaration.values.has(path)
+    and every other: Text {
+      other == writer
+        or field.owners.has(other)
+          == (@owns(other, path) and not @is_overwritten(path, declaration))
+    }
+}
+
+// The code asks the declaration alone what the claims ask by comparing it with the record.
+proof fn ruled_out_if_overwritten(table: Table, path: FieldPath, declaration: Declaration) {
+  require table.fields.has(path)
+  claim declaration.rules_out(path, table.fields[path].value)
+    == table.is_overwritten(path, declaration)
+}
+
+proof fn stays_enclosed(
+  table: Table,
+  path: FieldPath,
+  depth: Int,
+  inner: Field,
+  around: Field?,
+  writer: Text,
+  declaration: Declaration,
+) {
+  require 1 <= depth < path.size
+  require table.becomes(path, inner, writer, declaration)
+  require table.becomes(path[..depth], around, writer, declaration)
+  claim encloses(around, path[depth], inner)
+
+  prove every shallower in 1..depth { path[..depth][..shallower] == path[..shallower] }
+  prove if table.is_overwritten(path[..depth], declaration) {
+    table.is_overwritten(path, declaration)
+  }
 }

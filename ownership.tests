@@ -40,3 +40,11 @@ test "replacing an object takes everything inside it" {
   expect replaced.fields.keys() == ["a", "d"].map(path_of)
   expect replaced.has("a", :whole("1"), ["bot"]) and replaced.has("d", :whole("1"), ["ann"])
 }
+
+test "a conflict is refused unless it's forced" {
+  table = Table.new().after("ann", "a=1 b=1")
+  expect table.submit("bot", declared("a=1 b=2"), false) fails Blocked { paths: [path_of("b")] }
+
+  forced = table.submit("bot", declared("a=1 b=2"), true)
+  expect forced.has("a", :whole("1"), ["ann", "bot"]) and forced.has("b", :whole("2"), ["bot"])
+}
