@@ -72,6 +72,9 @@ pub fn Table.submit(self, writer: Str, declaration: Declaration, force: Bool) ->
     }
   }
 
+  // A declaration that's already in effect is accepted, and changes nothing.
+  claim if @follows(writer, declaration) { succeeds and result.is_same_as(self) }
+
   if not force {
     paths = @conflicts(writer, declaration)
     if not paths.is_empty() { fail Blocked { paths } }
@@ -107,9 +110,16 @@ fn Table.conflicts(self, writer: Str, declaration: Declaration) -> List<FieldPat
 // Returns the table with this declaration in place of the writer's last one, whatever conflicts.
 fn Table.overridden(self, writer: Str, declaration: Declaration) -> Table {
   claim every path: FieldPath { @becomes(path, result.fields.get(path), writer, declaration) }
+  claim if @follows(writer, declaration) { result.is_same_as(self) }
 
   var fields = Map<FieldPath, Field>()
   for path, _ in @fields {
+    invariant if @follows(writer, declaration) {
+      fields.size + _rest.size() == @fields.size and every at in 0..fields.size {
+        fields.key_at(at) == @fields.key_at(at) and fields.value_at(at) == @fields.value_at(at)
+      }
+    }
+
     invariant every each: FieldPath {
       if @fields.has(each) and not _rest.has(each) {
         @becomes(each, fields.get(each), writer, declaration)
@@ -122,6 +132,12 @@ fn Table.overridden(self, writer: Str, declaration: Declaration) -> Table {
   }
 
   for path, _ in declaration.values {
+    invariant if @follows(writer, declaration) {
+      fields.size == @fields.size and every at in 0..fields.size {
+        fields.key_at(at) == @fields.key_at(at) and fields.value_at(at) == @fields.value_at(at)
+      }
+    }
+
     invariant every each: FieldPath {
       if @fields.has(each) or not _rest.has(each) {
         @becomes(each, fields.get(each), writer, declaration)
@@ -147,6 +163,7 @@ fn Table.overridden(self, writer: Str, declaration: Declaration) -> Table {
 // Returns the field at this path once the declaration is accepted, or none if there won't be one.
 fn Table.field_after(self, path: [Step], writer: Str, declaration: Declaration) -> Field? {
   claim @becomes(path, result, writer, declaration)
+  claim if @follows(writer, declaration) { result == @fields.get(path) }
 
   var owners = Set<Text>()
   if @fields.get(path) is some(field) and not declaration.rules_out(path, field.value) {
@@ -199,6 +216,12 @@ pub spec fn Table.follows(self, writer: Str, declaration: Declaration) -> Bool {
     and every path, field in @fields {
       if field.owners.has(writer) { declaration.values.has(path) }
     }
+}
+
+// Whether both have the same fields in the same order, with the same values and owners.
+pub spec fn Table.is_same_as(self, other: Table) -> Bool {
+  @fields == other.fields
+    and every at in 0..@fields.size { @fields.key_at(at) == other.fields.key_at(at) }
 }
 
 // Whether `after` is what an accepted declaration has to leave at this path.
