@@ -1,0 +1,103 @@
+fn SharedRecord.owners(self, path: Str) -> Text { (@ownership().get(path) else []).join(" ") }
+
+// Lists a submission's conflicts, as in "a: ann bot; b: ann".
+fn SharedRecord.conflicts(self, writer: Str, declaration: Str) -> Text {
+  _ = @submit(writer, declaration) catch Conflicts(conflicts) {
+    return conflicts.fields.map(field => "{field.path}: {field.owners.join(" ")}").join("; ")
+  }
+
+  ""
+}
+
+test "writers maintain different parts of one object" {
+  config = SharedRecord.new()
+    .submit("ann", `{"limits": {"cpu": 1}, "name": "web"}`)
+    .submit("bot", `{"limits": {"memory": 2}}`)
+  expect config.record() == `{"limits":{"cpu":1,"memory":2},"name":"web"}`
+  expect json.encode(config.ownership())
+    == `{"limits":["ann","bot"],"limits.cpu":["ann"],"name":["ann"],"limits.memory":["bot"]}`
+  expect config.submit("ann", `{}`).record() == `{"limits":{"memory":2}}`
+}
+
+test "a shared field is removed only when its last owner lets go" {
+  both = SharedRecord.new().submit("bot", `{"a": {"b": 1}}`).submit("ann", `{"a": {"b": 1}}`)
+  expect both.owners("a.b") == "ann bot"
+
+  one = both.submit("bot", `{}`)
+  expect one.record() == `{"a":{"b":1}}` and one.owners("a.b") == "ann"
+
+  nobody = one.submit("ann", `{}`)
+  expect nobody.record() == `{}` and nobody.ownership().is_empty()
+}
+
+test "a writer may change its own field, but not one that it shares" {
+  config = SharedRecord.new().submit("ann", `{"a": 1, "b": 1}`).submit("bot", `{"b": 1}`)
+  expect config.submit("ann", `{"a": {"c": 2}, "b": 1}`).record() == `{"a":{"c":2},"b":1}`
+  expect config.conflicts("ann", `{"a": 2, "b": 2}`) == "b: bot"
+}
+
+test "a refusal names every field in the way, with its other owners" {
+  config = SharedRecord.new().submit("cat", `{"a": {"b": 1}, "c": 1}`).submit("bot", `{"a": {}}`)
+  expect config.conflicts("ann", `{"a": null, "c": {"d": 1}, "e": 1}`)
+    == "a: bot cat; a.b: cat; c: cat"
+
+  _ = config.submit("ann", `{"a": 1}`) catch Conflicts(conflicts) {
+    expect "{conflicts}" == "a is owned by bot, cat; a.b is owned by cat"
+    return
+  }
+
+  expect false
+}
+
+test "force takes the fields that conflict, and shares those that agree" {
+  config = SharedRecord.new()
+    .submit("ann", `{"a": 1, "b": 1, "c": 1}`)
+    .submit("bot", `{"a": 2, "b": 1}`, force: true)
+  expect config.record() == `{"a":2,"b":1,"c":1}`
+  expect ["a", "b", "c"].map(path => config.owners(path)) == ["bot", "ann bot", "ann"]
+
+  // The old value doesn't come back, and its old owner can't put it back unforced.
+  expect config.submit("bot", `{}`).record() == `{"b":1,"c":1}`
+  expect config.conflicts("ann", `{"a": 1}`) == "a: bot"
+}
+
+test "a list is one field, and null is a value" {
+  config = SharedRecord.new().submit("ann", `{"args": [1, 2], "proxy": null}`)
+  expect config.record() == `{"args":[1,2],"proxy":null}`
+  expect config.conflicts("bot", `{"args": [2, 1], "proxy": false}`) == "args: ann; proxy: ann"
+}
+
+test "values agree however they're spelled, and are never rounded" {
+  config = SharedRecord.new()
+    .submit("ann", `{"a": 1.0, "b": [{"y": "\u00e9", "x": 2e1}], "c": 9007199254740993}`)
+  expect config.record() == `{"a":1,"b":[{"x":20,"y":"é"}],"c":9007199254740993}`
+  expect config.submit("bot", `{"\u0061": 1, "b": [{"x": 20, "y": "é"}]}`).owners("a") == "ann bot"
+  expect config.conflicts("bot", `{"a": "1", "c": 9007199254740992}`) == "a: ann; c: ann"
+}
+
+test "a name with a dot isn't mistaken for a path" {
+  config = SharedRecord.new().submit("ann", `{"a.b": 1}`).submit("bot", `{"a": {"b": 2}}`)
+  expect config.owners(`"a.b"`) == "ann" and config.owners("a.b") == "bot"
+}
+
+test "an invalid declaration or an empty name is refused" {
+  invalid =
+    each("", `{"a":`, "[]", "null", `{"a":1,"a":1}`, `{"a":[{"b":1,"b":2}]}`, `{"\ud83d":1}`)
+  expect SharedRecord.new().submit("ann", invalid, force: true) fails json.Error { .. }
+  expect SharedRecord.new().submit("", `{}`) fails UnnamedWriter {}
+}
+
+fn nested(levels: Size) -> Text { `{"a":`.repeat(levels) + "1" + "}".repeat(levels) }
+
+test "a declaration may be 100 levels deep" {
+  expect SharedRecord.new().submit("ann", nested(100)).record() == nested(100)
+  expect SharedRecord.new().submit("ann", nested(each(101, 100_000))) fails json.Error {
+    cause: :too_deep,
+    ..,
+  }
+}
+
+test "any JSON value comes back with the same meaning" (sample: json.Sample) {
+  declaration = json.from_members([("a", sample.tree())]).json()
+  expect json.equals(SharedRecord.new().submit("ann", declaration).record(), declaration)
+}

@@ -1,0 +1,41 @@
+// Takes a JSON object apart into the fields that it declares.
+
+import json
+import ./declaration { Declaration }
+import ./fields { FieldPath, Value }
+
+pub fn read_declaration(text: Str) -> Declaration fails json.Error {
+  // Unlike `parse`, this refuses what's over 100 levels deep, which limits the recursion below.
+  document = json.parse_with(text, json.Options {})
+
+  // Half a pair is read as U+FFFD, so two different names could end up as one field.
+  if json.has_lone_surrogate(text) { fail document.root().error("has half a surrogate pair") }
+
+  var reader = Reader {}
+  reader.read_members(document.root())
+  reader.declaration
+}
+
+// `path` leads to the value that's being read.
+type Reader { declaration: Declaration = Declaration.new(), path: FieldPath = [] }
+
+fn Reader.read_members(edit self, object: json.Node) fails json.Error {
+  for member in object.entries() {
+    @path.push(:member(member.name))
+    @read_field(member.value)
+    _ = @path.pop()
+  }
+}
+
+fn Reader.read_field(edit self, node: json.Node) fails json.Error {
+  if node.value() is :object(_) {
+    @declare(node, :object)
+    @read_members(node)
+  } else {
+    @declare(node, :whole(json.normalize(node.json())))
+  }
+}
+
+fn Reader.declare(edit self, node: json.Node, take value: Value) fails json.Error {
+  if not @declaration.add(@path, value) { fail node.error("is declared twice") }
+}
