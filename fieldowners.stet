@@ -10,12 +10,18 @@ pub module
 
 import json
 import ./fields { spell_path }
+import ./keys
 import ./ownership { Blocked, Table }
 import ./reading { read_declaration }
 import ./writing { write_record }
 
 // A JSON object, and the owners of each of its fields.
-pub type SharedRecord { table: Table }
+pub type SharedRecord { keyed_lists: List<KeyedList>, table: Table }
+
+// Marks a list whose items are owned one by one, as in
+// `KeyedList { at: ["containers", "ports"], key: ["port", "protocol"] }`. `at` has the names of the
+// members that lead to it, where "*" stands for any one, and `key` has those that identify an item.
+pub type KeyedList = keys.KeyedList
 
 // Maps each field's path, such as containers[name="web"].image, to its owners' names, sorted.
 pub type Ownership = Map<Text, List<Text>>
@@ -40,8 +46,11 @@ UnnamedWriter is Shown {
   fn text(self) -> Text { "a writer's name can't be empty" }
 }
 
-// Returns an empty record.
-pub fn SharedRecord.new() -> SharedRecord { SharedRecord { table: Table.new() } }
+// Returns an empty record. A list takes its key from the first of `keyed_lists` that matches it. If
+// none does, it's owned whole.
+pub fn SharedRecord.new(take keyed_lists: List<KeyedList> = []) -> SharedRecord {
+  SharedRecord { keyed_lists, table: Table.new() }
+}
 
 // Returns the record and its ownership once `declaration` has replaced the writer's last one.
 //
@@ -54,12 +63,12 @@ pub fn SharedRecord.submit(self, writer: Str, declaration: Str, force: Bool = fa
     fails Conflicts | UnnamedWriter | json.Error {
   if writer.is_empty() { fail UnnamedWriter {} }
 
-  declared = read_declaration(declaration)
+  declared = read_declaration(declaration, @keyed_lists)
   table = @table.submit(writer, declared, force) catch Blocked(blocked) {
     fail @describe(blocked, writer)
   }
 
-  SharedRecord { table }
+  SharedRecord { keyed_lists: @keyed_lists, table }
 }
 
 fn SharedRecord.describe(self, blocked: Blocked, writer: Str) -> Conflicts {
@@ -71,7 +80,7 @@ fn SharedRecord.describe(self, blocked: Blocked, writer: Str) -> Conflicts {
   Conflicts { fields }
 }
 
-// Returns the record as JSON. Members are in the order that they were added.
+// Returns the record as JSON. Members and keyed items are in the order that they were added.
 pub fn SharedRecord.record(self) -> Text { write_record(@table) }
 
 // Returns the owners of every field, in the order that the fields were added. An object is a field

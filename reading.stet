@@ -3,21 +3,26 @@
 import json
 import ./declaration { Declaration }
 import ./fields { FieldPath, Value }
+import ./keys { KeyedList, is_at, step_to }
 
-pub fn read_declaration(text: Str) -> Declaration fails json.Error {
+pub fn read_declaration(text: Str, keyed_lists: [KeyedList]) -> Declaration fails json.Error {
   // Unlike `parse`, this refuses what's over 100 levels deep, which limits the recursion below.
   document = json.parse_with(text, json.Options {})
 
   // Half a pair is read as U+FFFD, so two different names could end up as one field.
   if json.has_lone_surrogate(text) { fail document.root().error("has half a surrogate pair") }
 
-  var reader = Reader {}
+  var reader = Reader { keyed_lists }
   reader.read_members(document.root())
   reader.declaration
 }
 
 // `path` leads to the value that's being read.
-type Reader { declaration: Declaration = Declaration.new(), path: FieldPath = [] }
+type Reader {
+  keyed_lists: [KeyedList],
+  declaration: Declaration = Declaration.new(),
+  path: FieldPath = [],
+}
 
 fn Reader.read_members(edit self, object: json.Node) fails json.Error {
   for member in object.entries() {
@@ -27,15 +32,28 @@ fn Reader.read_members(edit self, object: json.Node) fails json.Error {
   }
 }
 
+fn Reader.read_items(edit self, list: json.Node, keyed: KeyedList) fails json.Error {
+  for item in list.items() {
+    @path.push(step_to(keyed, item))
+    @read_field(item)
+    _ = @path.pop()
+  }
+}
+
 fn Reader.read_field(edit self, node: json.Node) fails json.Error {
   if node.value() is :object(_) {
     @declare(node, :object)
     @read_members(node)
+  } else if node.value() is :list(_)
+      and @keyed_lists.first_where(list => is_at(list, @path)) is some(keyed) {
+    @declare(node, :keyed_list)
+    @read_items(node, keyed)
   } else {
     @declare(node, :whole(json.normalize(node.json())))
   }
 }
 
 fn Reader.declare(edit self, node: json.Node, take value: Value) fails json.Error {
-  if not @declaration.add(@path, value) { fail node.error("is declared twice") }
+  // The parser has refused repeated names, so only an item can be declared twice.
+  if not @declaration.add(@path, value) { fail node.error("has the same key as an earlier item") }
 }

@@ -1,13 +1,6 @@
-fn SharedRecord.owners(self, path: Str) -> Text { (@ownership().get(path) else []).join(" ") }
-
-// Lists a submission's conflicts, as in "a: ann bot; b: ann".
-fn SharedRecord.conflicts(self, writer: Str, declaration: Str) -> Text {
-  _ = @submit(writer, declaration) catch Conflicts(conflicts) {
-    return conflicts.fields.map(field => "{field.path}: {field.owners.join(" ")}").join("; ")
-  }
-
-  ""
-}
+import fieldowners { Conflicts, SharedRecord, UnnamedWriter }
+import json
+import ./helpers { conflicts, owners }
 
 test "writers maintain different parts of one object" {
   config = SharedRecord.new()
@@ -21,10 +14,10 @@ test "writers maintain different parts of one object" {
 
 test "a shared field is removed only when its last owner lets go" {
   both = SharedRecord.new().submit("bot", `{"a": {"b": 1}}`).submit("ann", `{"a": {"b": 1}}`)
-  expect both.owners("a.b") == "ann bot"
+  expect owners(both, "a.b") == "ann bot"
 
   one = both.submit("bot", `{}`)
-  expect one.record() == `{"a":{"b":1}}` and one.owners("a.b") == "ann"
+  expect one.record() == `{"a":{"b":1}}` and owners(one, "a.b") == "ann"
 
   nobody = one.submit("ann", `{}`)
   expect nobody.record() == `{}` and nobody.ownership().is_empty()
@@ -33,16 +26,16 @@ test "a shared field is removed only when its last owner lets go" {
 test "a writer may change its own field, but not one that it shares" {
   config = SharedRecord.new().submit("ann", `{"a": 1, "b": 1}`).submit("bot", `{"b": 1}`)
   expect config.submit("ann", `{"a": {"c": 2}, "b": 1}`).record() == `{"a":{"c":2},"b":1}`
-  expect config.conflicts("ann", `{"a": 2, "b": 2}`) == "b: bot"
+  expect conflicts(config, "ann", `{"a": 2, "b": 2}`) == "b: bot"
 }
 
 test "a refusal names every field in the way, with its other owners" {
   config = SharedRecord.new().submit("cat", `{"a": {"b": 1}, "c": 1}`).submit("bot", `{"a": {}}`)
-  expect config.conflicts("ann", `{"a": null, "c": {"d": 1}, "e": 1}`)
+  expect conflicts(config, "ann", `{"a": null, "c": {"d": 1}, "e": 1}`)
     == "a: bot cat; a.b: cat; c: cat"
 
-  _ = config.submit("ann", `{"a": 1}`) catch Conflicts(conflicts) {
-    expect "{conflicts}" == "a is owned by bot, cat; a.b is owned by cat"
+  _ = config.submit("ann", `{"a": 1}`) catch Conflicts(refusal) {
+    expect "{refusal}" == "a is owned by bot, cat; a.b is owned by cat"
     return
   }
 
@@ -54,30 +47,30 @@ test "force takes the fields that conflict, and shares those that agree" {
     .submit("ann", `{"a": 1, "b": 1, "c": 1}`)
     .submit("bot", `{"a": 2, "b": 1}`, force: true)
   expect config.record() == `{"a":2,"b":1,"c":1}`
-  expect ["a", "b", "c"].map(path => config.owners(path)) == ["bot", "ann bot", "ann"]
+  expect ["a", "b", "c"].map(path => owners(config, path)) == ["bot", "ann bot", "ann"]
 
   // The old value doesn't come back, and its old owner can't put it back unforced.
   expect config.submit("bot", `{}`).record() == `{"b":1,"c":1}`
-  expect config.conflicts("ann", `{"a": 1}`) == "a: bot"
+  expect conflicts(config, "ann", `{"a": 1}`) == "a: bot"
 }
 
 test "a list is one field, and null is a value" {
   config = SharedRecord.new().submit("ann", `{"args": [1, 2], "proxy": null}`)
   expect config.record() == `{"args":[1,2],"proxy":null}`
-  expect config.conflicts("bot", `{"args": [2, 1], "proxy": false}`) == "args: ann; proxy: ann"
+  expect conflicts(config, "bot", `{"args": [2, 1], "proxy": false}`) == "args: ann; proxy: ann"
 }
 
 test "values agree however they're spelled, and are never rounded" {
   config = SharedRecord.new()
     .submit("ann", `{"a": 1.0, "b": [{"y": "\u00e9", "x": 2e1}], "c": 9007199254740993}`)
   expect config.record() == `{"a":1,"b":[{"x":20,"y":"é"}],"c":9007199254740993}`
-  expect config.submit("bot", `{"\u0061": 1, "b": [{"x": 20, "y": "é"}]}`).owners("a") == "ann bot"
-  expect config.conflicts("bot", `{"a": "1", "c": 9007199254740992}`) == "a: ann; c: ann"
+  expect owners(config.submit("bot", `{"\u0061": 1, "b": [{"x": 20, "y": "é"}]}`), "a") == "ann bot"
+  expect conflicts(config, "bot", `{"a": "1", "c": 9007199254740992}`) == "a: ann; c: ann"
 }
 
 test "a name with a dot isn't mistaken for a path" {
   config = SharedRecord.new().submit("ann", `{"a.b": 1}`).submit("bot", `{"a": {"b": 2}}`)
-  expect config.owners(`"a.b"`) == "ann" and config.owners("a.b") == "bot"
+  expect owners(config, `"a.b"`) == "ann" and owners(config, "a.b") == "bot"
 }
 
 test "an invalid declaration or an empty name is refused" {

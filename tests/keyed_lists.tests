@@ -1,0 +1,83 @@
+import fieldowners { KeyedList, SharedRecord }
+import json
+import ./helpers { conflicts, owners }
+
+fn empty() -> SharedRecord {
+  SharedRecord.new([
+    KeyedList { at: ["pods"], key: ["id"] },
+    KeyedList { at: ["pods", "ports"], key: ["port", "protocol"] },
+    KeyedList { at: ["sites", "main", "hosts"], key: ["ip"] },
+    KeyedList { at: ["sites", "*", "hosts"], key: ["name"] },
+  ])
+}
+
+test "items are matched by key, and their fields are owned one by one" {
+  config = empty()
+    .submit("ann", `{"pods": [{"id": 1, "image": "web"}, {"id": 2}]}`)
+    .submit("bot", `{"pods": [{"id": 3}, {"cpu": 4, "id": 1.0}]}`)
+  expect config.record() == `{"pods":[{"id":1,"image":"web","cpu":4},{"id":2},{"id":3}]}`
+  expect owners(config, "pods[id=1]") == "ann bot" and owners(config, "pods[id=2]") == "ann"
+  expect owners(config, "pods[id=1].cpu") == "bot"
+  expect conflicts(config, "bot", `{"pods": [{"id": 1, "image": "db"}]}`) == "pods[id=1].image: ann"
+}
+
+test "an item and its key stay while anyone declares it" {
+  config = empty()
+    .submit("ann", `{"pods": [{"id": 1, "image": "web"}, {"id": 2}]}`)
+    .submit("bot", `{"pods": [{"id": 1, "cpu": 4}]}`)
+    .submit("ann", `{"pods": []}`)
+  expect config.record() == `{"pods":[{"id":1,"cpu":4}]}`
+  expect config.submit("bot", `{}`).record() == `{"pods":[]}`
+}
+
+test "listing items in another order changes nothing" {
+  config = empty().submit("ann", `{"pods": [{"id": 1}, {"id": 2}]}`)
+  reordered = config.submit(each("ann", "bot"), `{"pods": [{"id": 2}, {"id": 1}]}`)
+  expect reordered.record() == config.record()
+}
+
+test "a keyed list may be inside another, and have a key of several members" {
+  config = empty()
+    .submit("ann", `{"pods": [{"id": 1, "ports": [{"port": 53, "protocol": "tcp"}]}]}`)
+    .submit("bot", `{"pods": [{"id": 1, "ports": [{"protocol": "udp", "port": 53}]}]}`)
+  expect owners(config, `pods[id=1].ports[port=53,protocol="tcp"]`) == "ann"
+  expect owners(config, `pods[id=1].ports[port=53,protocol="udp"]`) == "bot"
+}
+
+test "different keys never name the same item" {
+  ports =
+    `[{"port": "1\",protocol=\"a", "protocol": "b"}, {"port": "1", "protocol": "a\",protocol=\"b"}]`
+  pods = `{"pods": [{"id": true}, {"id": "true"}, {"id": "1"}, {"id": 1, "ports": ` + ports + `}]}`
+  expect json.equals(empty().submit("ann", pods).record(), pods)
+}
+
+test "a star matches any one member, and the first match decides the key" {
+  hosts = `{"hosts": [{"name": "a", "ip": "b"}]}`
+  sites = `{"sites": {"main": H, "eu": H, "us": {"west": H}, "hosts": [1]}}`.replace("H", hosts)
+  config = empty().submit("ann", sites)
+  expect config.ownership().keys().filter(path => path.ends_with("]"))
+    == [`sites.main.hosts[ip="b"]`, `sites.eu.hosts[name="a"]`]
+}
+
+test "replacing a keyed list conflicts with its items" {
+  config = empty().submit("ann", `{"pods": [{"id": 1}]}`)
+  replacement = each(`{"pods":null}`, `{"pods":{"id":1}}`)
+  expect conflicts(config, "bot", replacement) == "pods: ann; pods[id=1]: ann; pods[id=1].id: ann"
+  expect config.submit("bot", replacement, force: true).record() == replacement
+}
+
+test "an item that can't be told from the others is refused, by its position" {
+  (item, where_it_is) = each(
+    (`7`, "pods[1]"),
+    (`{"id": 1.0}`, "pods[1]"),
+    (`{}`, "pods[1].id"),
+    (`{"id": null}`, "pods[1].id"),
+    (`{"id": {}}`, "pods[1].id"),
+    (`{"id": [2]}`, "pods[1].id"),
+  )
+
+  expect empty().submit("ann", `{"pods": [{"id": 1}, ` + item + "]}") fails json.Error {
+    path: where_it_is,
+    ..,
+  }
+}
