@@ -1,0 +1,162 @@
+// Compares the package with a plain model, which keeps no table of owners. It keeps each writer's
+// declaration as a tree, and the record is whatever those trees add up to.
+
+import fieldowners { Conflicts, KeyedList, SharedRecord }
+
+// `label` is the node's part of its path, such as .a or [id=1]. `kind` is "object", "list", or the
+// JSON of a value that's owned whole.
+data Node { label: Text, kind: Text, children: List<Node> = [] }
+
+fn empty_root() -> Node { Node { label: "", kind: "object" } }
+
+fn Node.child(self, label: Str) -> read Node? { @children.first_where(each => each.label == label) }
+
+fn Node.json(self) -> Text {
+  match @kind {
+    "object" => "\{" + @children.map(each => "\"{each.label[1..]}\":{each.json()}").join(",") + "}"
+    "list" => "[" + @children.map(each => each.json()).join(",") + "]"
+    else => @kind
+  }
+}
+
+// Returns the paths of all the nodes below this one, whose own path is `prefix`.
+fn Node.paths(self, prefix: Str = "") -> List<Text> {
+  @children.flat_map(each => {
+    path = (prefix + each.label).trim_prefix(".")
+    [Text(path)] + each.paths(path)
+  })
+}
+
+// Returns what's left of this tree without the branches that disagree with `other`.
+fn Node.yielding_to(self, other: Node) -> Node {
+  children = @children.filter_map(mine => {
+    theirs = other.child(mine.label) else return some(mine)
+    if theirs.kind == mine.kind { some(mine.yielding_to(theirs)) } else { none }
+  })
+
+  Node { ..self, children }
+}
+
+// Returns this tree with the branches that only `other` has added at the end.
+fn Node.joined(self, other: Node) -> Node {
+  both = @children.map(mine => if other.child(mine.label) is some(theirs) {
+    mine.joined(theirs)
+  } else {
+    mine
+  })
+
+  Node { ..self, children: both + other.children.filter(theirs => @child(theirs.label) is none) }
+}
+
+// Returns this tree with the branches that `earlier` has too coming first, in their earlier order.
+fn Node.ordered_like(self, earlier: Node) -> Node {
+  kept = earlier.children.filter_map(was => @child(was.label).map(now => now.ordered_like(was)))
+  Node { ..self, children: kept + @children.filter(now => earlier.child(now.label) is none) }
+}
+
+data Model { record: Node, declared: Map<Text, Node> = Map() }
+
+// Returns the other writers who would lose each path.
+fn Model.losses(self, writer: Str, declaration: Node) -> Map<Text, List<Text>> {
+  var losses = Map<Text, List<Text>>()
+  for other in @declared.keys().sorted() {
+    if other == writer { continue }
+    kept = @declared[other].yielding_to(declaration).paths()
+    for path in @declared[other].paths() {
+      if not kept.has(path) { losses.get_or_insert(path, []).push(other) }
+    }
+  }
+
+  losses
+}
+
+fn Model.accept(edit self, writer: Str, declaration: Node) {
+  for _, edit tree in @declared { tree = tree.yielding_to(declaration) }
+  @declared[writer] = declaration
+
+  var record = declaration
+  for _, tree in @declared { record = record.joined(tree) }
+  @record = record.ordered_like(@record)
+}
+
+fn Model.ownership(self) -> Map<Text, List<Text>> {
+  var owners = Map<Text, List<Text>>()
+  for writer in @declared.keys().sorted() {
+    for path in @declared[writer].paths() { owners.get_or_insert(path, []).push(writer) }
+  }
+
+  owners
+}
+
+// There are few names, keys and values, so that declarations often overlap.
+type Writer = ann | bot | cat
+type Name = a | b
+type Id = Int where 1 <= it <= 3
+type Shape = one | null | object(Members) | list(List<(Id, Members)>)
+type Members = List<(Name, Shape)>
+data Submission { writer: Writer, members: Members, force: Bool }
+
+// Lists are keyed in the top two levels of members, and are owned whole below those.
+fn keyed_lists() -> List<KeyedList> {
+  [KeyedList { at: ["*"], key: ["id"] }, KeyedList { at: ["*", "*"], key: ["id"] }]
+}
+
+fn object_node(label: Str, members: Members, level: Int) -> Node {
+  var object = Node { label, kind: "object" }
+  for (name, shape) in members {
+    member = ".{name}"
+    if object.child(member) is none { object.children.push(node_of(member, shape, level + 1)) }
+  }
+
+  object
+}
+
+fn node_of(label: Str, shape: Shape, level: Int) -> Node {
+  match shape {
+    :one => Node { label, kind: "1" }
+    :null => Node { label, kind: "null" }
+    :object(members) => object_node(label, members, level)
+    :list(items) if level > 2 => Node { label, kind: "[{items.size}]" }
+    :list(items) => {
+      var list = Node { label, kind: "list" }
+      for (id, members) in items {
+        var item = object_node("[id={id}]", members, level)
+        item.children.push(Node { label: ".id", kind: "{id}" })
+        if list.child(item.label) is none { list.children.push(item) }
+      }
+
+      list
+    }
+  }
+}
+
+// Makes one submission to both, and expects the same outcome.
+fn submit_to_both(edit config: SharedRecord, edit model: Model, submission: Submission) {
+  writer = submission.writer.name
+  declaration = object_node("", submission.members, 0)
+  losses = model.losses(writer, declaration)
+  config = config.submit(writer, declaration.json(), submission.force) catch Conflicts(refusal) {
+    expect not submission.force and not losses.is_empty()
+    expect Map.of(refusal.fields, field => (field.path, field.owners)) == losses
+    expect refusal.fields.size == losses.size
+    return
+  }
+
+  expect submission.force or losses.is_empty()
+  model.accept(writer, declaration)
+
+  again = config.submit(writer, declaration.json())
+  expect again.record() == config.record()
+  expect again.ownership().entry_list() == config.ownership().entry_list()
+}
+
+test "the record and its owners are what the declarations add up to" (
+  submissions: List<Submission>,
+) {
+  var config = SharedRecord.new(keyed_lists()), model = Model { record: empty_root() }
+  for submission in submissions {
+    submit_to_both(edit config, edit model, submission)
+    expect config.record() == model.record.json()
+    expect config.ownership() == model.ownership()
+  }
+}
