@@ -13,6 +13,7 @@ import ./fields { spell_path }
 import ./keys
 import ./ownership { Blocked, Table }
 import ./reading { read_declaration }
+import ./restoring { restore_table }
 import ./writing { write_record }
 
 // A JSON object, and the owners of each of its fields.
@@ -29,7 +30,7 @@ pub type Ownership = Map<Text, List<Text>>
 // A field that a submission would take from `owners`, who are its other writers, sorted.
 pub data Conflict { path: Text, owners: List<Text> }
 
-// Every field that stands in the way of a submission.
+// Every field that stands in the way of a submission, sorted by path.
 pub data Conflicts { fields: List<Conflict> }
 
 // Values are left out, since a configuration may hold secrets.
@@ -46,10 +47,27 @@ UnnamedWriter is Shown {
   fn text(self) -> Text { "a writer's name can't be empty" }
 }
 
+// Says at which `path` an ownership table doesn't fit its record, and what the `problem` is.
+pub type Mismatch = restoring.Mismatch
+pub type MismatchProblem = restoring.Problem
+
 // Returns an empty record. A list takes its key from the first of `keyed_lists` that matches it. If
 // none does, it's owned whole.
 pub fn SharedRecord.new(take keyed_lists: List<KeyedList> = []) -> SharedRecord {
   SharedRecord { keyed_lists, table: Table.new() }
+}
+
+// Carries on from what `record` and `ownership` returned, given the same keyed lists as before.
+//
+// It fails with Mismatch unless submissions could have led to this ownership of this record. To
+// adopt a record that has no owners yet, submit it to a new one under some writer's name.
+pub fn SharedRecord.restore(
+  record: Str,
+  ownership: Ownership,
+  take keyed_lists: List<KeyedList> = [],
+) -> SharedRecord fails Mismatch | json.Error {
+  table = restore_table(record, ownership, keyed_lists)
+  SharedRecord { keyed_lists, table }
 }
 
 // Returns the record and its ownership once `declaration` has replaced the writer's last one.
@@ -77,14 +95,16 @@ fn SharedRecord.describe(self, blocked: Blocked, writer: Str) -> Conflicts {
     Conflict { path: spell_path(path), owners: others.sorted() }
   })
 
-  Conflicts { fields }
+  Conflicts { fields: fields.sorted_by(field => field.path[..]) }
 }
 
 // Returns the record as JSON. Members and keyed items are in the order that they were added.
 pub fn SharedRecord.record(self) -> Text { write_record(@table) }
 
-// Returns the owners of every field, in the order that the fields were added. An object is a field
+// Returns the owners of every field, sorted by path. An object, a keyed list or an item is a field
 // too, which is shared by everyone who declares it.
 pub fn SharedRecord.ownership(self) -> Ownership {
-  Map.of_pairs(@table.fields.map((path, field) => (spell_path(path), field.owners.keys().sorted())))
+  var rows = @table.fields.map((path, field) => (spell_path(path), field.owners.keys().sorted()))
+  rows.sort()
+  Map.of_pairs(rows)
 }

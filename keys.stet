@@ -7,7 +7,14 @@ import ./fields { Step, spell_name }
 pub data KeyedList { at: List<Text>, key: List<Text> }
   where not at.is_empty() and not key.is_empty()
 
-pub fn is_at(list: KeyedList, path: [Step]) -> Bool {
+// Returns the first of `lists` that's at this path.
+pub fn keyed_list_at(lists: [KeyedList], path: [Step]) -> read KeyedList? {
+  from lists
+
+  lists.first_where(list => is_at(list, path))
+}
+
+fn is_at(list: KeyedList, path: [Step]) -> Bool {
   var matched = 0
   for step in path {
     :member(name) = step else continue

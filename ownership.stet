@@ -17,7 +17,28 @@ pub type Table { pub readonly fields: Map<FieldPath, Field> }
 // The other writers' fields that kept a declaration from being accepted.
 pub data Blocked { paths: List<FieldPath> }
 
+// A field that has no owner, or has one who doesn't own everything around it.
+pub type Unsound = unowned(FieldPath) | not_enclosed(FieldPath)
+
 pub fn Table.new() -> Table { Table { fields: Map() } }
+
+// Makes a table from fields that come from outside.
+pub fn Table.of(take fields: Map<FieldPath, Field>) -> Table fails Unsound {
+  for path, field in fields {
+    if field.owners.is_empty() { fail :unowned(path) }
+    if not is_enclosed(fields, path, field) { fail :not_enclosed(path) }
+  }
+
+  Table { fields }
+}
+
+fn is_enclosed(fields: Map<FieldPath, Field>, path: [Step], field: Field) -> Bool {
+  every depth in 1..path.size {
+    fields.get(path[..depth]) is some(outer)
+      and outer.value == path[depth].container()
+      and outer.owners.has_all(field.owners)
+  }
+}
 
 // Returns the table with this declaration in place of the writer's last one.
 pub fn Table.submit(self, writer: Str, declaration: Declaration, force: Bool) -> Table

@@ -3,10 +3,10 @@
 import json
 import ./declaration { Declaration }
 import ./fields { FieldPath, Value }
-import ./keys { KeyedList, is_at, step_to }
+import ./keys { KeyedList, keyed_list_at, step_to }
 
 pub fn read_declaration(text: Str, keyed_lists: [KeyedList]) -> Declaration fails json.Error {
-  // Unlike `parse`, this refuses what's over 100 levels deep, which limits the recursion below.
+  // Unlike `parse`, this refuses what's over 100 levels deep.
   document = json.parse_with(text, json.Options {})
 
   // Half a pair is read as U+FFFD, so two different names could end up as one field.
@@ -27,6 +27,8 @@ type Reader {
 fn Reader.read_members(edit self, object: json.Node) fails json.Error {
   for member in object.entries() {
     @path.push(:member(member.name))
+
+    // allow(may-not-terminate): each call goes one level down a document of at most 100.
     @read_field(member.value)
     _ = @path.pop()
   }
@@ -44,8 +46,7 @@ fn Reader.read_field(edit self, node: json.Node) fails json.Error {
   if node.value() is :object(_) {
     @declare(node, :object)
     @read_members(node)
-  } else if node.value() is :list(_)
-      and @keyed_lists.first_where(list => is_at(list, @path)) is some(keyed) {
+  } else if node.value() is :list(_) and keyed_list_at(@keyed_lists, @path) is some(keyed) {
     @declare(node, :keyed_list)
     @read_items(node, keyed)
   } else {

@@ -26,6 +26,7 @@ type Layout { table: read Table, inside: [List<Size>] }
 
 fn Layout.write_value(self, value: Value, contents: [Size], edit out: Text) {
   match value {
+    // allow(may-not-terminate): each call is for a longer path, and none has over 100 steps.
     :object => @write_contents('{', contents, '}', edit out)
     :keyed_list => @write_contents('[', contents, ']', edit out)
     :whole(text) => out.add(text)

@@ -56,7 +56,7 @@ test "a star matches any one member, and the first match decides the key" {
   sites = `{"sites": {"main": H, "eu": H, "us": {"west": H}, "hosts": [1]}}`.replace("H", hosts)
   config = empty().submit("ann", sites)
   expect config.ownership().keys().filter(path => path.ends_with("]"))
-    == [`sites.main.hosts[ip="b"]`, `sites.eu.hosts[name="a"]`]
+    == [`sites.eu.hosts[name="a"]`, `sites.main.hosts[ip="b"]`]
 }
 
 test "replacing a keyed list conflicts with its items" {

@@ -160,3 +160,15 @@ test "the record and its owners are what the declarations add up to" (
     expect config.ownership() == model.ownership()
   }
 }
+
+test "a record that's restored after each submission behaves the same" (
+  submissions: List<Submission>,
+) {
+  var config = SharedRecord.new(keyed_lists()), model = Model { record: empty_root() }
+  for submission in submissions {
+    submit_to_both(edit config, edit model, submission)
+    config = SharedRecord.restore(config.record(), config.ownership(), keyed_lists())
+    expect config.record() == model.record.json()
+    expect config.ownership() == model.ownership()
+  }
+}

@@ -8,7 +8,7 @@ test "writers maintain different parts of one object" {
     .submit("bot", `{"limits": {"memory": 2}}`)
   expect config.record() == `{"limits":{"cpu":1,"memory":2},"name":"web"}`
   expect json.encode(config.ownership())
-    == `{"limits":["ann","bot"],"limits.cpu":["ann"],"name":["ann"],"limits.memory":["bot"]}`
+    == `{"limits":["ann","bot"],"limits.cpu":["ann"],"limits.memory":["bot"],"name":["ann"]}`
   expect config.submit("ann", `{}`).record() == `{"limits":{"memory":2}}`
 }
 

@@ -1,0 +1,59 @@
+import fieldowners { KeyedList, Mismatch, MismatchProblem, Ownership, SharedRecord }
+import json
+import ./helpers { conflicts }
+
+fn keyed_lists() -> List<KeyedList> { [KeyedList { at: ["pods"], key: ["id"] }] }
+
+fn sample() -> SharedRecord {
+  SharedRecord.new(keyed_lists())
+    .submit("ann", `{"pods": [{"id": 2, "image": "web"}, {"id": 1}]}`)
+    .submit("bot", `{"pods": [{"id": 2, "cpu": 4}]}`)
+}
+
+test "a record and its ownership can be saved as JSON, and used again" {
+  saved = json.encode(sample().ownership())
+  config = SharedRecord.restore(
+    json.pretty(sample().record()),
+    json.decode<Ownership>(saved),
+    keyed_lists(),
+  )
+  expect config.record() == sample().record() and json.encode(config.ownership()) == saved
+  expect conflicts(config, "ann", `{"pods": [{"id": 2, "cpu": 8}]}`) == "pods[id=2].cpu: bot"
+}
+
+test "ownership that no submissions could have led to is refused" {
+  damages: List<(Str, List<Text>, Mismatch)> = [
+    ("pods[id=2].cpu", [], Mismatch { path: "pods[id=2].cpu", problem: :no_owner }),
+    ("pods", ["ann", "bot", ""], Mismatch { path: "pods", problem: :unnamed_owner }),
+    ("pods[id=3]", ["ann"], Mismatch { path: "pods[id=3]", problem: :not_in_record }),
+    ("pods", ["ann"], Mismatch { path: "pods[id=2]", problem: :container_not_owned }),
+    ("pods[id=2].id", ["ann"], Mismatch { path: "pods[id=2]", problem: :key_not_owned }),
+  ]
+
+  for (path, owners, expected) in damages {
+    var ownership = sample().ownership()
+    ownership[path] = owners
+    expect SharedRecord.restore(sample().record(), ownership, keyed_lists()) fails Mismatch {
+      path: expected.path,
+      problem: expected.problem,
+    }
+  }
+}
+
+test "a field that was added behind the table's back is refused" {
+  expect SharedRecord.restore(`{"a": 1}`, Map()) fails Mismatch { path: "a", problem: :no_owner }
+  expect "{Mismatch { path: "a", problem: :no_owner }}" == "a has no owner"
+}
+
+test "a record is refused if its items were keyed differently" {
+  expect SharedRecord.restore(sample().record(), sample().ownership()) fails Mismatch {
+    path: "pods[id=1]",
+    problem: :not_in_record,
+  }
+
+  by_cpu = [KeyedList { at: ["pods"], key: ["cpu"] }]
+  expect SharedRecord.restore(sample().record(), sample().ownership(), by_cpu) fails json.Error {
+    path: "pods[1].cpu",
+    ..,
+  }
+}
