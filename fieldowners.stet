@@ -99,7 +99,13 @@ fn SharedRecord.describe(self, blocked: Blocked, writer: Str) -> Conflicts {
 }
 
 // Returns the record as JSON. Members and keyed items are in the order that they were added.
-pub fn SharedRecord.record(self) -> Text { write_record(@table) }
+pub fn SharedRecord.record(self) -> Text { write_record(@table, _ => true) }
+
+// Returns the part of the record that a writer owns, as JSON. Submitting it changes nothing, so a
+// writer can edit it to change one field and keep the rest.
+pub fn SharedRecord.owned_by(self, writer: Str) -> Text {
+  write_record(@table, field => field.owners.has(writer))
+}
 
 // Returns the owners of every field, sorted by path. An object, a keyed list or an item is a field
 // too, which is shared by everyone who declares it.

@@ -2,11 +2,13 @@
 
 import json
 import ./fields { Value }
-import ./ownership { Table }
+import ./ownership { Field, Table }
 
-pub fn write_record(table: Table) -> Text {
+// Writes the fields that `is_wanted` accepts, leaving out whatever is inside one that it doesn't.
+pub fn write_record(table: Table, is_wanted: fn(Field) -> Bool) -> Text {
   var top = List<Size>(), inside = List.filled(table.fields.size, List<Size>())
   for position in 0..table.fields.size {
+    if not is_wanted(table.fields.value_at(position)) { continue }
     path = table.fields.key_at(position)
     if path.size == 1 {
       top.push(position)

@@ -81,3 +81,12 @@ test "an item that can't be told from the others is refused, by its position" {
     ..,
   }
 }
+
+test "a writer can read back what it still owns" {
+  config = empty()
+    .submit("ann", `{"pods": [{"id": 1, "image": "web", "cpu": 1}]}`)
+    .submit("bot", `{"pods": [{"id": 1, "cpu": 4}, {"id": 2}]}`, force: true)
+  expect config.owned_by("ann") == `{"pods":[{"id":1,"image":"web"}]}`
+  expect config.owned_by("stranger") == `{}`
+  expect config.submit("ann", config.owned_by("ann")).ownership() == config.ownership()
+}

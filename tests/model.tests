@@ -158,6 +158,9 @@ test "the record and its owners are what the declarations add up to" (
     submit_to_both(edit config, edit model, submission)
     expect config.record() == model.record.json()
     expect config.ownership() == model.ownership()
+    for writer, tree in model.declared {
+      expect config.owned_by(writer) == tree.ordered_like(model.record).json()
+    }
   }
 }
 
