@@ -79,6 +79,9 @@ pub fn SharedRecord.restore(
 // the other writers lose just those fields. It fails with json.Error if the declaration is invalid.
 pub fn SharedRecord.submit(self, writer: Str, declaration: Str, force: Bool = false) -> SharedRecord
     fails Conflicts | UnnamedWriter | json.Error {
+  // Without force, no other writer loses a field or sees its value change.
+  claim if succeeds and not force { result.table.keeps_others_fields(@table, writer) }
+
   if writer.is_empty() { fail UnnamedWriter {} }
 
   declared = read_declaration(declaration, @keyed_lists)
@@ -86,7 +89,7 @@ pub fn SharedRecord.submit(self, writer: Str, declaration: Str, force: Bool = fa
     fail @describe(blocked, writer)
   }
 
-  SharedRecord { keyed_lists: @keyed_lists, table }
+  SharedRecord { keyed_lists: copy @keyed_lists, table }
 }
 
 fn SharedRecord.describe(self, blocked: Blocked, writer: Str) -> Conflicts {

@@ -58,13 +58,7 @@ pub fn Table.submit(self, writer: Str, declaration: Declaration, force: Bool) ->
   }
 
   // Without force, no other writer loses a field or sees its value change.
-  claim if succeeds and not force {
-    every path, field in @fields {
-      every owner in field.owners {
-        owner == writer or (result.owns(owner, path) and result.value_at(path) == field.value)
-      }
-    }
-  }
+  claim if succeeds and not force { result.keeps_others_fields(self, writer) }
 
   // The record has all that was declared, and the writer owns that and nothing else.
   claim if succeeds { result.follows(writer, declaration) }
@@ -229,6 +223,15 @@ pub spec fn Table.differs(self, path: [Step], declaration: Declaration) -> Bool 
 // Whether the declaration changes the value of this field, or of one around it.
 pub spec fn Table.is_overwritten(self, path: [Step], declaration: Declaration) -> Bool {
   @differs(path, declaration) or any depth in 1..path.size { @differs(path[..depth], declaration) }
+}
+
+// Whether everyone but `writer` still owns all that they did, with the same values.
+pub spec fn Table.keeps_others_fields(self, earlier: Table, writer: Str) -> Bool {
+  every path, field in earlier.fields {
+    every owner in field.owners {
+      owner == writer or (@owns(owner, path) and @value_at(path) == field.value)
+    }
+  }
 }
 
 // Whether the record has all of the declaration, and the writer owns that and nothing else.
