@@ -1,5 +1,7 @@
 // The rules of ownership, on a record that has been taken apart into fields.
 
+part proofs/ownership
+
 import ./declaration { Declaration }
 import ./fields { FieldPath, Step, Value }
 
@@ -106,13 +108,6 @@ fn Table.conflicts(self, writer: Str, declaration: Declaration) -> List<FieldPat
 
   var paths = List<FieldPath>()
   for path, field in @fields {
-    invariant every each: FieldPath {
-      paths.has(each)
-        == (not _rest.has(each)
-          and @has_other_owner(each, writer)
-          and @is_overwritten(each, declaration))
-    }
-
     proof ruled_out_if_overwritten(self, path, declaration)
     if field.owners.any(owner => owner != writer) and declaration.rules_out(path, field.value) {
       paths.push(path)
@@ -127,6 +122,7 @@ fn Table.overridden(self, writer: Str, declaration: Declaration) -> Table {
   claim every path: FieldPath { @becomes(path, result.fields.get(path), writer, declaration) }
   claim if @follows(writer, declaration) { result.is_same_as(self) }
 
+  // The fields that stay keep their places, and the new ones follow.
   var fields = Map<FieldPath, Field>()
   for path, _ in @fields {
     invariant if @follows(writer, declaration) {
@@ -246,53 +242,4 @@ pub spec fn Table.follows(self, writer: Str, declaration: Declaration) -> Bool {
 pub spec fn Table.is_same_as(self, other: Table) -> Bool {
   @fields == other.fields
     and every at in 0..@fields.size { @fields.key_at(at) == other.fields.key_at(at) }
-}
-
-// Whether `after` is what an accepted declaration has to leave at this path.
-spec fn Table.becomes(
-  self,
-  path: [Step],
-  after: Field?,
-  writer: Str,
-  declaration: Declaration,
-) -> Bool {
-  field = after
-    else return not declaration.values.has(path)
-      and (not @has_other_owner(path, writer) or @is_overwritten(path, declaration))
-
-  not field.owners.is_empty()
-    and some(field.value) == (declaration.values.get(path) else @value_at(path))
-    and field.owners.has(writer) == declaration.values.has(path)
-    and every other: Text {
-      other == writer
-        or field.owners.has(other)
-          == (@owns(other, path) and not @is_overwritten(path, declaration))
-    }
-}
-
-// The code asks the declaration alone what the claims ask by comparing it with the record.
-proof fn ruled_out_if_overwritten(table: Table, path: FieldPath, declaration: Declaration) {
-  require table.fields.has(path)
-  claim declaration.rules_out(path, table.fields[path].value)
-    == table.is_overwritten(path, declaration)
-}
-
-proof fn stays_enclosed(
-  table: Table,
-  path: FieldPath,
-  depth: Int,
-  inner: Field,
-  around: Field?,
-  writer: Text,
-  declaration: Declaration,
-) {
-  require 1 <= depth < path.size
-  require table.becomes(path, inner, writer, declaration)
-  require table.becomes(path[..depth], around, writer, declaration)
-  claim encloses(around, path[depth], inner)
-
-  prove every shallower in 1..depth { path[..depth][..shallower] == path[..shallower] }
-  prove if table.is_overwritten(path[..depth], declaration) {
-    table.is_overwritten(path, declaration)
-  }
 }
