@@ -12,3 +12,15 @@
 5. Forcing takes only the fields that conflict. Those that we agree on stay shared.
 6. Submitting the same declaration twice leaves the record and its ownership unchanged.
 7. Every field has an owner, who also owns the objects and list items around it, so nothing that I own is lost when someone else lets go.
+
+## Other rules
+- A writer that shares a field can't change it unforced, any more than a stranger can.
+- A field that was taken by force doesn't go back to its old owner or value when the new owner lets go.
+- An object or a keyed list stays, even when it's empty, for as long as someone owns it.
+- Writers' names are compared exactly, and are taken on trust.
+- If several `KeyedList`s match a list, the first decides its key. One with an empty `at` or `key` is the caller's bug, and panics.
+- A value that isn't a list is allowed where a keyed list could be, and is treated as it would be anywhere else.
+- A declaration that repeats a member's name, or has half a surrogate pair, is refused.
+- `restore` refuses a field that has no owner, but can't tell that a value was edited by hand. The edited value belongs to the field's owners.
+- To change which lists are keyed, submit each writer's `owned_by` to a new record, since `restore` refuses the old ownership.
+- The message of `Conflicts` has paths, with their items' keys, and owners, but no other values.
