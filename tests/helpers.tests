@@ -13,3 +13,11 @@ pub fn conflicts(config: SharedRecord, writer: Str, declaration: Str) -> Text {
 
   ""
 }
+
+// Returns every text of up to `length` characters, from those that mean something in a path or in
+// JSON, and a few that are easily confused.
+pub fn awkward_texts(length: Size) -> List<Text> {
+  if length == 0 { return [""] }
+  shorter = awkward_texts(length - 1)
+  [Text("")] + `aA1 é.[]=,"\`.char_list().flat_map(first => shorter.map(rest => "{first}{rest}"))
+}

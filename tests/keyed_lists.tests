@@ -1,6 +1,6 @@
 import fieldowners { KeyedList, SharedRecord }
 import json
-import ./helpers { conflicts, owners }
+import ./helpers { awkward_texts, conflicts, owners }
 
 fn empty() -> SharedRecord {
   SharedRecord.new([
@@ -89,4 +89,54 @@ test "a writer can read back what it still owns" {
   expect config.owned_by("ann") == `{"pods":[{"id":1,"image":"web"}]}`
   expect config.owned_by("stranger") == `{}`
   expect config.submit("ann", config.owned_by("ann")).ownership() == config.ownership()
+}
+
+test "keys that only look alike name different items" {
+  (first, second) = each(
+    (`"Web"`, `"web"`),
+    (`"a b"`, `"ab"`),
+    (`" a"`, `"a"`),
+    (`"a "`, `"a"`),
+    (`"é"`, `"É"`),
+    (`"é"`, "\"e\u{301}\""),
+    (`"a\u0000"`, `"a"`),
+    (`"\n"`, `"\\n"`),
+    (`"1.0"`, `"1"`),
+    (`""`, `false`),
+    (`true`, `false`),
+    (`-1`, `1`),
+    (`1.5`, `15`),
+    (`9007199254740993`, `9007199254740992`),
+  )
+
+  config = empty().submit("ann", pods([first])).submit("bot", pods([second]))
+  expect config.record() == pods([first, second])
+  expect owners(config, "pods[id={first}]") == "ann"
+  expect owners(config, "pods[id={second}]") == "bot"
+}
+
+test "a key names the same item however it's spelled" {
+  (plain, other) = each((`"é/"`, `"\u00e9\/"`), (`100`, `1e2`), (`0`, `-0.0`), (`1e+30`, `10E29`))
+  config = empty().submit("ann", pods([other])).submit("bot", pods([plain]))
+  expect config.record() == pods([plain]) and owners(config, "pods[id={plain}]") == "ann bot"
+}
+
+test "every short string is a key of its own" {
+  keys = awkward_texts(3).map(text => json.quote(text))
+  config = empty().submit("ann", pods(keys))
+  expect config.record() == pods(keys)
+  expect config.ownership().size == 1 + 2 * keys.size
+}
+
+test "a compound key's members don't run together" {
+  texts = awkward_texts(1) + ["1,protocol=1", `",protocol="`]
+  values = texts.map(text => json.quote(text)) + ["1", "11", "true"]
+  ports = values.flat_map(a => values.map(b => "\{\"port\":{a},\"protocol\":{b}}"))
+  declaration = `{"pods":[{"id":1,"ports":[` + ports.join(",") + "]}]}"
+  expect empty().submit("ann", declaration).record() == declaration
+}
+
+// Returns a declaration of one item for each of these keys, which are JSON.
+fn pods(keys: [Text]) -> Text {
+  `{"pods":[` + keys.map(key => "\{\"id\":{key}}").join(",") + "]}"
 }
