@@ -1,0 +1,49 @@
+// `ownership` and `restore` know a field only by its path's spelling, so no two may share one.
+
+import fieldowners { KeyedList, SharedRecord }
+import json
+import ./helpers { awkward_texts, owners }
+
+// Returns an object that has each of these members, with the same value.
+fn object(names: [Text], value: Str) -> Text {
+  "\{" + names.map(name => "{json.quote(name)}:{value}").join(",") + "}"
+}
+
+test "a name is quoted unless it's all ASCII letters, digits, dashes and underscores" {
+  plain = "abcdefghijklmnopqrstuvwxyzABCDEFGHIJKLMNOPQRSTUVWXYZ0123456789-_"
+  for code in 0..=255 {
+    character = "{Char(u8(code))}"
+    for name in [character, "a{character}", "{character}a"] {
+      expected = if plain.contains(character) { name } else { json.quote(name) }
+      expect SharedRecord.new().submit("ann", object([name], "1")).ownership().keys() == [expected]
+    }
+  }
+}
+
+test "a member that's named like another field's path is a field of its own" {
+  keyed_lists = [KeyedList { at: ["pods"], key: ["id"] }]
+  anns = SharedRecord.new(keyed_lists).submit("ann", `{"pods": [{"id": 1}], "a b": {"": 1}}`)
+  lookalikes: List<Text> = ["pods[id=1]", "pods[id=1].id", `"a b"`, `"a b".""`]
+  expect anns.ownership().keys().sorted() == (lookalikes + [Text("pods")]).sorted()
+
+  config = anns.submit("bot", object(lookalikes, "2"))
+  restored = SharedRecord.restore(config.record(), config.ownership(), keyed_lists)
+  for path in lookalikes {
+    expect owners(config, path) == "ann" and owners(config, json.quote(path)) == "bot"
+  }
+
+  expect restored.submit("ann", `{}`).record() == object(lookalikes, "2")
+}
+
+test "the name of a key is quoted like any other" {
+  config = SharedRecord.new([KeyedList { at: ["a"], key: ["k=1].b[k", "", "plain"] }])
+    .submit("ann", `{"a": [{"plain": 3, "": 2, "k=1].b[k": 1}]}`)
+  expect owners(config, `a["k=1].b[k"=1,""=2,plain=3]`) == "ann"
+}
+
+test "every pair of short names makes a path of its own" {
+  names = awkward_texts(2)
+  config = SharedRecord.new().submit("ann", object(names, object(names, "1")))
+  expect config.ownership().size == names.size + names.size * names.size
+  expect SharedRecord.restore(config.record(), config.ownership()).record() == config.record()
+}
