@@ -57,3 +57,44 @@ test "a record is refused if its items were keyed differently" {
     ..,
   }
 }
+
+test "an item's owner has to own every member of its key" {
+  lists = [KeyedList { at: ["a"], key: ["id"] }, KeyedList { at: ["a", "b"], key: ["x", "y", "z"] }]
+  declaration = `{"a": [{"id": 1, "b": [{"x": 1, "y": 1, "z": 1}, {"x": 2, "y": 2, "z": 2}]}]}`
+  config = SharedRecord.new(lists).submit("ann", declaration).submit("bot", declaration)
+  item = each("a[id=1].b[x=1,y=1,z=1]", "a[id=1].b[x=2,y=2,z=2]")
+
+  var ownership = config.ownership()
+  ownership["{item}.{each("x", "y", "z")}"] = [each("ann", "bot")]
+  expect SharedRecord.restore(config.record(), ownership, lists) fails Mismatch {
+    path: item,
+    problem: :key_not_owned,
+  }
+}
+
+test "of all ownerships of a small record, just those that submissions lead to are accepted" {
+  lists = [KeyedList { at: ["a"], key: ["x", "y"] }]
+  record = `{"a":[{"x":1,"y":2,"z":3}]}`
+  parts = [`{}`, `{"a":[]}`, `{"a":[{"x":1,"y":2}]}`, record]
+
+  var reachable = List<Ownership>()
+  for anns in parts {
+    for bots in parts {
+      config = SharedRecord.new(lists).submit("ann", anns).submit("bot", bots)
+      if config.record() == record { reachable.push(config.ownership()) }
+    }
+  }
+
+  // Each field has two bits of `choice`, which pick its owners.
+  choices: List<List<Text>> = [[], ["ann"], ["bot"], ["ann", "bot"]]
+  paths = reachable[0].keys()
+  for choice in 0..4.pow(paths.size) {
+    var ownership = Ownership()
+    for index, path in paths { ownership[path] = choices[(choice >> (2 * index)) & 3] }
+    if reachable.has(ownership) {
+      expect SharedRecord.restore(record, ownership, lists).ownership() == ownership
+    } else {
+      expect SharedRecord.restore(record, ownership, lists) fails Mismatch { .. }
+    }
+  }
+}
