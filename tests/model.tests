@@ -7,13 +7,18 @@ import fieldowners { Conflicts, KeyedList, SharedRecord }
 // JSON of a value that's owned whole.
 data Node { label: Text, kind: Text, children: List<Node> = [] }
 
+// Returns a member's name as JSON. Its label has the quotes already, unless it's a plain word.
+fn Node.name(self) -> Text {
+  if @label[1] == '"' { @label[1..] } else { "\"{@label[1..]}\"" }
+}
+
 fn empty_root() -> Node { Node { label: "", kind: "object" } }
 
 fn Node.child(self, label: Str) -> read Node? { @children.first_where(each => each.label == label) }
 
 fn Node.json(self) -> Text {
   match @kind {
-    "object" => "\{" + @children.map(each => "\"{each.label[1..]}\":{each.json()}").join(",") + "}"
+    "object" => "\{" + @children.map(each => "{each.name()}:{each.json()}").join(",") + "}"
     "list" => "[" + @children.map(each => each.json()).join(",") + "]"
     else => @kind
   }
@@ -96,32 +101,69 @@ type Shape = one | null | object(Members) | list(List<(Id, Members)>)
 type Members = List<(Name, Shape)>
 data Submission { writer: Writer, members: Members, force: Bool }
 
+// What the names and ids stand for in one run. `key` has the names that lists are keyed by, and
+// `labels`, `key_labels` and `ids` are spelled as they should be in a path.
+data Words { labels: List<Text>, key: List<Text>, key_labels: List<Text>, ids: List<List<Text>> }
+
+const vocabularies: List<Words> = [
+  Words { labels: ["a", "b"], key: ["id"], key_labels: ["id"], ids: [["1"], ["2"], ["3"]] },
+  Words {
+    labels: ["a", "A"],
+    key: ["id"],
+    key_labels: ["id"],
+    ids: [[`"Web"`], [`"web"`], [`"w eb"`]],
+  },
+  Words {
+    labels: ["a", `"a[id=1]"`],
+    key: ["id"],
+    key_labels: ["id"],
+    ids: [["1"], [`"1"`], [`"1].a"`]],
+  },
+  Words {
+    labels: [`""`, `"\".\""`],
+    key: ["x", "x=1,y"],
+    key_labels: ["x", `"x=1,y"`],
+    ids: [["1", "true"], ["1", `"true"`], ["true", "1"]],
+  },
+]
+
 // Lists are keyed in the top two levels of members, and are owned whole below those.
-fn keyed_lists() -> List<KeyedList> {
-  [KeyedList { at: ["*"], key: ["id"] }, KeyedList { at: ["*", "*"], key: ["id"] }]
+fn Words.keyed_lists(self) -> List<KeyedList> {
+  [KeyedList { at: ["*"], key: @key }, KeyedList { at: ["*", "*"], key: @key }]
 }
 
-fn object_node(label: Str, members: Members, level: Int) -> Node {
+fn Words.object_node(self, label: Str, members: Members, level: Int) -> Node {
   var object = Node { label, kind: "object" }
   for (name, shape) in members {
-    member = ".{name}"
-    if object.child(member) is none { object.children.push(node_of(member, shape, level + 1)) }
+    member = ".{@labels[Int(name)]}"
+    if object.child(member) is none { object.children.push(@node_of(member, shape, level + 1)) }
   }
 
   object
 }
 
-fn node_of(label: Str, shape: Shape, level: Int) -> Node {
+fn Words.item_node(self, id: Id, members: Members, level: Int) -> Node {
+  key = List.filled_by(@key.size, at => Node {
+    label: ".{@key_labels[at]}",
+    kind: @ids[id - 1][at],
+  })
+
+  label = "[" + key.map(member => "{member.label[1..]}={member.kind}").join(",") + "]"
+  var item = @object_node(label, members, level)
+  item.children.append(key)
+  item
+}
+
+fn Words.node_of(self, label: Str, shape: Shape, level: Int) -> Node {
   match shape {
     :one => Node { label, kind: "1" }
     :null => Node { label, kind: "null" }
-    :object(members) => object_node(label, members, level)
+    :object(members) => @object_node(label, members, level)
     :list(items) if level > 2 => Node { label, kind: "[{items.size}]" }
     :list(items) => {
       var list = Node { label, kind: "list" }
       for (id, members) in items {
-        var item = object_node("[id={id}]", members, level)
-        item.children.push(Node { label: ".id", kind: "{id}" })
+        item = @item_node(id, members, level)
         if list.child(item.label) is none { list.children.push(item) }
       }
 
@@ -130,15 +172,24 @@ fn node_of(label: Str, shape: Shape, level: Int) -> Node {
   }
 }
 
+// Returns a table's rows, sorted by path.
+fn sorted_rows(owners: Map<Text, List<Text>>) -> List<(Text, List<Text>)> {
+  owners.keys().sorted().map(path => (path, owners[path]))
+}
+
 // Makes one submission to both, and expects the same outcome.
-fn submit_to_both(edit config: SharedRecord, edit model: Model, submission: Submission) {
+fn submit_to_both(
+  edit config: SharedRecord,
+  edit model: Model,
+  words: Words,
+  submission: Submission,
+) {
   writer = submission.writer.name
-  declaration = object_node("", submission.members, 0)
+  declaration = words.object_node("", submission.members, 0)
   losses = model.losses(writer, declaration)
   config = config.submit(writer, declaration.json(), submission.force) catch Conflicts(refusal) {
     expect not submission.force and not losses.is_empty()
-    expect Map.of(refusal.fields, field => (field.path, field.owners)) == losses
-    expect refusal.fields.size == losses.size
+    expect refusal.fields.map(field => (field.path, field.owners)) == sorted_rows(losses)
     return
   }
 
@@ -153,11 +204,13 @@ fn submit_to_both(edit config: SharedRecord, edit model: Model, submission: Subm
 test "the record and its owners are what the declarations add up to" (
   submissions: List<Submission>,
 ) {
-  var config = SharedRecord.new(keyed_lists()), model = Model { record: empty_root() }
+  words = vocabularies[each(0..vocabularies.size)]
+  var config = SharedRecord.new(words.keyed_lists()), model = Model { record: empty_root() }
   for submission in submissions {
-    submit_to_both(edit config, edit model, submission)
+    submit_to_both(edit config, edit model, words, submission)
     expect config.record() == model.record.json()
-    expect config.ownership() == model.ownership()
+    expect config.ownership().map((path, owners) => (path, owners))
+      == sorted_rows(model.ownership())
     for writer, tree in model.declared {
       expect config.owned_by(writer) == tree.ordered_like(model.record).json()
     }
@@ -167,11 +220,13 @@ test "the record and its owners are what the declarations add up to" (
 test "a record that's restored after each submission behaves the same" (
   submissions: List<Submission>,
 ) {
-  var config = SharedRecord.new(keyed_lists()), model = Model { record: empty_root() }
+  words = vocabularies[each(0..vocabularies.size)]
+  var config = SharedRecord.new(words.keyed_lists()), model = Model { record: empty_root() }
   for submission in submissions {
-    submit_to_both(edit config, edit model, submission)
-    config = SharedRecord.restore(config.record(), config.ownership(), keyed_lists())
+    submit_to_both(edit config, edit model, words, submission)
+    config = SharedRecord.restore(config.record(), config.ownership(), words.keyed_lists())
     expect config.record() == model.record.json()
-    expect config.ownership() == model.ownership()
+    expect config.ownership().map((path, owners) => (path, owners))
+      == sorted_rows(model.ownership())
   }
 }

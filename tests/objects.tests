@@ -42,6 +42,20 @@ test "a refusal names every field in the way, with its other owners" {
   expect false
 }
 
+test "conflicts are sorted by path, whatever order the fields were added in" {
+  config = SharedRecord.new().submit("ann", `{"b": 1, "a": {"z": 1}, "a-": 1, "B": 1, "c d": 1}`)
+  expect conflicts(config, "bot", `{"a-": 2, "c d": 2, "b": 2, "B": 2, "a": 2}`)
+    == `"c d": ann; B: ann; a: ann; a-: ann; a.z: ann; b: ann`
+}
+
+test "writers whose names only look alike are different writers" {
+  other = each("Ann", "ann ", " ann", " ")
+  config = SharedRecord.new().submit("ann", `{"a": 1}`).submit(other, `{"b": 1}`)
+  expect config.record() == `{"a":1,"b":1}` and config.owned_by(other) == `{"b":1}`
+  expect owners(config, "b") == other and conflicts(config, other, `{"a": 2}`) == "a: ann"
+  expect SharedRecord.restore(config.record(), config.ownership()).ownership() == config.ownership()
+}
+
 test "force takes the fields that conflict, and shares those that agree" {
   config = SharedRecord.new()
     .submit("ann", `{"a": 1, "b": 1, "c": 1}`)
