@@ -1,10 +1,9 @@
 // How a field is named, and what it can hold. A record is taken apart into one field for each
 // member and each item of a keyed list, at any depth.
 
-import json
+import ./spelling { Key, KeyMember, spell_name }
 
-// An item is named by its key, which is spelled like name="web",port=80.
-pub type Step = member(Text) | item(Text)
+pub type Step = member(Text) | item(Key)
 
 // The steps from the top of the record down to a field.
 pub type FieldPath = List<Step>
@@ -31,18 +30,17 @@ pub fn spell_path(path: [Step]) -> Text {
         if index > 0 { text.push('.') }
         text.add(spell_name(name))
       }
-      :item(key) => text.add("[{key}]")
+      :item(key) => text.add("[{key.text}]")
     }
   }
 
   text
 }
 
-// Quotes a member's name unless it's a plain word.
-pub fn spell_name(name: Str) -> Text {
-  is_plain = name.bytes.all(byte => byte.is_letter() or byte.is_digit() or byte is '_' | '-')
-  if is_plain and not name.is_empty() { name } else { json.quote(name) }
-}
+expect spell_path([
+  :member("pods"),
+  :item(Key.of([KeyMember { name: "id", value: :number("1") }])),
+  :member("max-cpu"),
+]) == "pods[id=1].max-cpu"
 
-expect spell_path([:member("pods"), :item("id=1"), :member("max-cpu")]) == "pods[id=1].max-cpu"
 expect spell_path([:member("a.b"), :member(""), :member(`"`)]) == `"a.b".""."\""`

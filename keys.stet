@@ -1,7 +1,8 @@
 // Which lists are keyed, and how their items are told apart.
 
 import json
-import ./fields { Step, spell_name }
+import ./fields { Step }
+import ./spelling { Key, KeyMember, KeyValue, keys_are_spelled_apart }
 
 // `at` names only members, so it passes through the items along the way.
 pub data KeyedList { at: List<Text>, key: List<Text> }
@@ -30,15 +31,44 @@ fn is_at(list: KeyedList, path: [Step]) -> Bool {
 pub fn step_to(list: KeyedList, item: json.Node) -> Step fails json.Error {
   if item.value() is not :object(_) { fail item.error("must be an object, as its list is keyed") }
 
-  :item(list.key.map(name => "{spell_name(name)}={spell_key(item.at(name))}").join(","))
+  :item(Key.of(key_members(list, item)))
+}
+
+fn key_members(list: KeyedList, item: json.Node) -> List<KeyMember> fails json.Error {
+  claim if succeeds {
+    result.size == list.key.size and every at, name in list.key {
+      result[at].name == name and result[at].value == key_value(item.at(name))
+    }
+  }
+
+  list.key.map(name => KeyMember { name, value: key_value(item.at(name)) })
 }
 
 // An object or a list might have fields of its own, which other writers could add to, and so change
 // the item's key. A null usually means that the writer had no key to give.
-fn spell_key(member: json.Node) -> Text fails json.Error {
-  if member.value() is not (:text(_) | :number(_) | :bool(_)) {
-    fail member.error("must be a string, a number or a boolean, as it's the item's key")
+pub fn key_value(member: json.Node) -> KeyValue fails json.Error {
+  claim match member.value() {
+    :text(text) => succeeds and result is :text(kept) and kept == text
+    :bool(flag) => succeeds and result == :bool(flag)
+    :number(written) => if succeeds { result is :number(kept) and kept == json.normalize(written) }
+    else => fails
   }
 
-  json.normalize(member.json())
+  match member.value() {
+    :text(text) => :text(text)
+    :bool(flag) => :bool(flag)
+    :number(written) => :number(json.normalize(written))
+    else => fail member.error("must be a string, a number or a boolean, as it's the item's key")
+  }
+}
+
+// Two items are taken for the same one just when they agree on every member of the key.
+pub proof fn keys_tell_items_apart(list: KeyedList, a: json.Node, b: json.Node) {
+  claim if step_to(list, a) returns to_a and step_to(list, b) returns to_b {
+    (to_a == to_b) == every name in list.key { key_value(a.at(name)) == key_value(b.at(name)) }
+  }
+
+  if key_members(list, a) returns of_a and key_members(list, b) returns of_b {
+    keys_are_spelled_apart(of_a, of_b)
+  }
 }

@@ -94,7 +94,10 @@ pub fn Table.submit(self, writer: Str, declaration: Declaration, force: Bool) ->
 
   if not force {
     paths = @conflicts(writer, declaration)
-    if not paths.is_empty() { fail Blocked { paths } }
+    if not paths.is_empty() {
+      proof overwriting_is_differing(self, paths[0], writer, declaration)
+      fail Blocked { paths }
+    }
   }
 
   @overridden(writer, declaration)

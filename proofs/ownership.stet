@@ -51,3 +51,18 @@ proof fn stays_enclosed(
     table.is_overwritten(path, declaration)
   }
 }
+
+// If another writer's field is overwritten, then it or one around it, which is theirs too, differs.
+proof fn overwriting_is_differing(
+  table: Table,
+  path: FieldPath,
+  writer: Text,
+  declaration: Declaration,
+) {
+  require table.has_other_owner(path, writer), table.is_overwritten(path, declaration)
+  claim any outer, _ in table.fields {
+    table.has_other_owner(outer, writer) and table.differs(outer, declaration)
+  }
+
+  prove every depth in 1..path.size { table.has_other_owner(path[..depth], writer) }
+}

@@ -121,6 +121,13 @@ test "a key names the same item however it's spelled" {
   expect config.record() == pods([plain]) and owners(config, "pods[id={plain}]") == "ann bot"
 }
 
+test "any number can be a key" {
+  number = each("-1.5E-7", "1E+400", "123456789012345678901234567890", "1e99999999999999999999999")
+  config = empty().submit("ann", pods([number]))
+  expect config.record() == pods([json.normalize(number)])
+  expect config.submit("ann", config.record()).ownership() == config.ownership()
+}
+
 test "every short string is a key of its own" {
   keys = awkward_texts(3).map(text => json.quote(text))
   config = empty().submit("ann", pods(keys))
