@@ -1,7 +1,9 @@
 // How a field is named, and what it can hold. A record is taken apart into one field for each
 // member and each item of a keyed list, at any depth.
 
-import ./spelling { Key, KeyMember, spell_name }
+part proofs/fields
+
+import ./spelling { Key, KeyMember, name_spelling, spell_name }
 
 pub type Step = member(Text) | item(Key)
 
@@ -23,8 +25,12 @@ pub fn Step.container(self) -> Value {
 
 // Spells a path for callers, as in containers[name="web"].image. No two paths are spelled alike.
 pub fn spell_path(path: [Step]) -> Text {
+  claim result == path_spelling(path)
+
   var text = ""
   for index, step in path {
+    invariant text == path_spelling(path[..index])
+
     match step {
       :member(name) => {
         if index > 0 { text.push('.') }
@@ -44,3 +50,33 @@ expect spell_path([
 ]) == "pods[id=1].max-cpu"
 
 expect spell_path([:member("a.b"), :member(""), :member(`"`)]) == `"a.b".""."\""`
+
+// No two paths are spelled alike.
+pub proof fn paths_are_spelled_apart(a: [Step], b: [Step]) {
+  about path_spelling(a), path_spelling(b)
+  claim (path_spelling(a) == path_spelling(b)) == (a == b)
+
+  if path_spelling(a) == path_spelling(b) {
+    path_from_steps(a)
+    path_from_steps(b)
+    steps_are_spelled_apart(a, b)
+  }
+}
+
+// The claims are written in terms of these definitions.
+
+pub spec fn step_spelling(step: Step) -> [u8] {
+  match step {
+    :member(name) => ['.'] + name_spelling(name)
+    :item(key) => ['['] + key.text + [']']
+  }
+}
+
+// A path doesn't start with a dot.
+pub spec fn path_spelling(path: [Step]) -> [u8] {
+  opaque
+
+  last = path.last() else return []
+  if path.size == 1 and last is :member(name) { return name_spelling(name) }
+  path_spelling(path[..path.size - 1]) + step_spelling(last)
+}

@@ -86,7 +86,7 @@ proof fn key_from_front(members: [KeyMember]) {
   }
 }
 
-pub proof fn key_ends_clearly(a: [KeyMember], after_a: [u8], b: [KeyMember], after_b: [u8]) {
+proof fn key_ends_clearly(a: [KeyMember], after_a: [u8], b: [KeyMember], after_b: [u8]) {
   require key_spelling(a) + [']'] + after_a == key_spelling(b) + [']'] + after_b
   claim a == b and after_a == after_b
   decreases a.size
@@ -110,5 +110,20 @@ pub proof fn key_ends_clearly(a: [KeyMember], after_a: [u8], b: [KeyMember], aft
     member_ends_clearly(a[0], rest_a, b[0], rest_b)
     prove (rest_a[0] == ',') == (a.size > 1) and (rest_b[0] == ',') == (b.size > 1)
     if a.size > 1 { key_ends_clearly(a[1..], after_a, b[1..], after_b) }
+  }
+}
+
+pub proof fn key_text_ends_clearly(a: Key, after_a: [u8], b: Key, after_b: [u8]) {
+  require a.text + [']'] + after_a == b.text + [']'] + after_b
+  claim a == b and after_a == after_b
+
+  prove every of_a: List<KeyMember> {
+    every of_b: List<KeyMember> {
+      if a.text == key_spelling(of_a) and b.text == key_spelling(of_b) {
+        a.text == b.text and after_a == after_b
+      }
+    }
+  } by {
+    key_ends_clearly(of_a, after_a, of_b, after_b)
   }
 }
