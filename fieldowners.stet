@@ -81,6 +81,30 @@ pub fn SharedRecord.submit(self, writer: Str, declaration: Str, force: Bool = fa
     fails Conflicts | UnnamedWriter | json.Error {
   // Without force, no other writer loses a field or sees its value change.
   claim if succeeds and not force { result.table.keeps_others_fields(@table, writer) }
+  claim if succeeds { result.keyed_lists == @keyed_lists }
+
+  // A submission needs a writer's name, and a declaration that can be read.
+  claim (fails UnnamedWriter {}) == writer.is_empty()
+  claim if not writer.is_empty() {
+    (fails json.Error { .. }) == (read_declaration(declaration, @keyed_lists) fails)
+  }
+
+  // Given those, it's refused just when it's unforced and conflicts.
+  claim if not writer.is_empty() and read_declaration(declaration, @keyed_lists) returns declared {
+    if not force and @table.has_conflict(writer, declared) {
+      fails Conflicts { .. }
+    } else {
+      succeeds
+    }
+  }
+
+  // The writer gets what it declared, others lose only what that overwrites, and a field that's
+  // left out goes only with its last owner. ownership.stet defines these.
+  claim if succeeds and read_declaration(declaration, @keyed_lists) returns declared {
+    result.table.follows(writer, declared)
+      and result.table.takes_only_overwritten(@table, writer, declared)
+      and result.table.drops_only_abandoned(@table, writer, declared)
+  }
 
   if writer.is_empty() { fail UnnamedWriter {} }
 

@@ -46,16 +46,12 @@ fn is_enclosed(fields: Map<FieldPath, Field>, path: [Step], field: Field) -> Boo
 pub fn Table.submit(self, writer: Str, declaration: Declaration, force: Bool) -> Table
     fails Blocked {
   // It's refused just when it's unforced, and gives another writer's field a different value.
-  claim fails
-    == (not force and any path, _ in @fields {
-      @has_other_owner(path, writer) and @differs(path, declaration)
-    })
+  claim fails == (not force and @has_conflict(writer, declaration))
 
   // A refusal lists the other writers' fields that would be overwritten, and no others.
   claim if fails Blocked(blocked) {
     every path: FieldPath {
-      blocked.paths.has(path)
-        == (@has_other_owner(path, writer) and @is_overwritten(path, declaration))
+      blocked.paths.has(path) == @is_in_the_way(path, writer, declaration)
     }
   }
 
@@ -66,28 +62,10 @@ pub fn Table.submit(self, writer: Str, declaration: Declaration, force: Bool) ->
   claim if succeeds { result.follows(writer, declaration) }
 
   // Other writers gain nothing. Even by force, they lose only what's overwritten.
-  claim if succeeds {
-    every path: FieldPath {
-      every other: Text {
-        other == writer
-          or result.owns(other, path)
-            == (@owns(other, path) and not @is_overwritten(path, declaration))
-      }
-    }
-  }
+  claim if succeeds { result.takes_only_overwritten(self, writer, declaration) }
 
   // A field that's left out stays as it is while another writer owns it, and otherwise goes.
-  claim if succeeds {
-    every path: FieldPath {
-      if not declaration.values.has(path) {
-        if @has_other_owner(path, writer) and not @is_overwritten(path, declaration) {
-          result.value_at(path) == @value_at(path)
-        } else {
-          not result.fields.has(path)
-        }
-      }
-    }
-  }
+  claim if succeeds { result.drops_only_abandoned(self, writer, declaration) }
 
   // A declaration that's already in effect is accepted, and changes nothing.
   claim if @follows(writer, declaration) { succeeds and result.is_same_as(self) }
@@ -106,7 +84,7 @@ pub fn Table.submit(self, writer: Str, declaration: Declaration, force: Bool) ->
 // Returns the fields that this declaration would take from other writers.
 fn Table.conflicts(self, writer: Str, declaration: Declaration) -> List<FieldPath> {
   claim every path: FieldPath {
-    result.has(path) == (@has_other_owner(path, writer) and @is_overwritten(path, declaration))
+    result.has(path) == @is_in_the_way(path, writer, declaration)
   }
 
   var paths = List<FieldPath>()
@@ -222,6 +200,53 @@ pub spec fn Table.differs(self, path: [Step], declaration: Declaration) -> Bool 
 // Whether the declaration changes the value of this field, or of one around it.
 pub spec fn Table.is_overwritten(self, path: [Step], declaration: Declaration) -> Bool {
   @differs(path, declaration) or any depth in 1..path.size { @differs(path[..depth], declaration) }
+}
+
+// Whether the declaration gives another writer's field a different value.
+pub spec fn Table.has_conflict(self, writer: Str, declaration: Declaration) -> Bool {
+  any path, _ in @fields {
+    @has_other_owner(path, writer) and @differs(path, declaration)
+  }
+}
+
+// Whether another writer would lose this field if the declaration were accepted.
+pub spec fn Table.is_in_the_way(self, path: [Step], writer: Str, declaration: Declaration) -> Bool {
+  @has_other_owner(path, writer) and @is_overwritten(path, declaration)
+}
+
+// Whether everyone but `writer` owns just what they did, less what the declaration overwrote.
+pub spec fn Table.takes_only_overwritten(
+  self,
+  earlier: Table,
+  writer: Str,
+  declaration: Declaration,
+) -> Bool {
+  every path: FieldPath {
+    every other: Text {
+      other == writer
+        or @owns(other, path)
+          == (earlier.owns(other, path) and not earlier.is_overwritten(path, declaration))
+    }
+  }
+}
+
+// Whether each field that wasn't declared is as it was if it has another owner, and gone if it
+// hasn't or was overwritten.
+pub spec fn Table.drops_only_abandoned(
+  self,
+  earlier: Table,
+  writer: Str,
+  declaration: Declaration,
+) -> Bool {
+  every path: FieldPath {
+    if not declaration.values.has(path) {
+      if earlier.has_other_owner(path, writer) and not earlier.is_overwritten(path, declaration) {
+        @value_at(path) == earlier.value_at(path)
+      } else {
+        not @fields.has(path)
+      }
+    }
+  }
 }
 
 // Whether everyone but `writer` still owns all that they did, with the same values.

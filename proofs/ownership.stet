@@ -59,10 +59,8 @@ proof fn overwriting_is_differing(
   writer: Text,
   declaration: Declaration,
 ) {
-  require table.has_other_owner(path, writer), table.is_overwritten(path, declaration)
-  claim any outer, _ in table.fields {
-    table.has_other_owner(outer, writer) and table.differs(outer, declaration)
-  }
+  require table.is_in_the_way(path, writer, declaration)
+  claim table.has_conflict(writer, declaration)
 
   prove every depth in 1..path.size { table.has_other_owner(path[..depth], writer) }
 }
