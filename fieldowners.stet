@@ -9,7 +9,8 @@
 pub module
 
 import json
-import ./fields { spell_path }
+import ./declaration { Declaration }
+import ./fields { FieldPath, path_spelling, spell_path }
 import ./keys
 import ./ownership { Blocked, Table }
 import ./reading { read_declaration }
@@ -98,6 +99,23 @@ pub fn SharedRecord.submit(self, writer: Str, declaration: Str, force: Bool = fa
     }
   }
 
+  // A refusal lists each field that's in the way, with its other owners, and nothing else.
+  claim if fails Conflicts(refusal)
+      and read_declaration(declaration, @keyed_lists) returns declared {
+    (every path: FieldPath {
+      if @table.is_in_the_way(path, writer, declared) {
+        any conflict in refusal.fields { @reports(conflict, path, writer) }
+      }
+    })
+      and every conflict in refusal.fields {
+        any path, _ in @table.fields {
+          @table.is_in_the_way(path, writer, declared) and @reports(conflict, path, writer)
+        }
+      }
+  }
+
+  claim if fails Conflicts(refusal) { is_ascending(refusal.fields.map(conflict => conflict.path)) }
+
   // The writer gets what it declared, others lose only what that overwrites, and a field that's
   // left out goes only with its last owner. ownership.stet defines these.
   claim if succeeds and read_declaration(declaration, @keyed_lists) returns declared {
@@ -117,12 +135,26 @@ pub fn SharedRecord.submit(self, writer: Str, declaration: Str, force: Bool = fa
 }
 
 fn SharedRecord.describe(self, blocked: Blocked, writer: Str) -> Conflicts {
-  fields = blocked.paths.map(path => {
-    others = @table.fields[path].owners.keys().filter(owner => owner != writer)
-    Conflict { path: spell_path(path), owners: others.sorted() }
-  })
+  proved require blocked.paths.all_distinct(path => path)
+  claim every path in blocked.paths {
+    any conflict in result.fields { @reports(conflict, path, writer) }
+  }
 
+  claim every conflict in result.fields {
+    any path in blocked.paths { @reports(conflict, path, writer) }
+  }
+
+  claim is_ascending(result.fields.map(conflict => conflict.path))
+
+  fields = blocked.paths.map(path => @conflict_at(path, writer))
   Conflicts { fields: fields.sorted_by(field => field.path[..]) }
+}
+
+fn SharedRecord.conflict_at(self, path: FieldPath, writer: Str) -> Conflict {
+  claim @reports(result, path, writer)
+
+  others = @table.fields[path].owners.keys().filter(owner => owner != writer)
+  Conflict { path: spell_path(path), owners: others.sorted() }
 }
 
 // Returns the record as JSON. Members and keyed items are in the order that they were added.
@@ -140,4 +172,18 @@ pub fn SharedRecord.ownership(self) -> Ownership {
   var rows = @table.fields.map((path, field) => (spell_path(path), field.owners.keys().sorted()))
   rows.sort()
   Map.of_pairs(rows)
+}
+
+// The claims are written in terms of these definitions.
+
+// Whether these are sorted, with none repeated.
+spec fn is_ascending(texts: [Text]) -> Bool {
+  every at in 1..texts.size { texts[at - 1] < texts[at] }
+}
+
+// Whether this conflict names the field at `path`, and its owners other than `writer`.
+spec fn SharedRecord.reports(self, conflict: Conflict, path: FieldPath, writer: Str) -> Bool {
+  conflict.path == path_spelling(path) and is_ascending(conflict.owners) and every owner: Text {
+    conflict.owners.has(owner) == (owner != writer and @table.owns(owner, path))
+  }
 }

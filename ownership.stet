@@ -55,6 +55,8 @@ pub fn Table.submit(self, writer: Str, declaration: Declaration, force: Bool) ->
     }
   }
 
+  claim if fails Blocked(blocked) { blocked.paths.all_distinct(path => path) }
+
   // Without force, no other writer loses a field or sees its value change.
   claim if succeeds and not force { result.keeps_others_fields(self, writer) }
 
@@ -86,6 +88,8 @@ fn Table.conflicts(self, writer: Str, declaration: Declaration) -> List<FieldPat
   claim every path: FieldPath {
     result.has(path) == @is_in_the_way(path, writer, declaration)
   }
+
+  claim result.all_distinct(path => path)
 
   var paths = List<FieldPath>()
   for path, field in @fields {
