@@ -12,7 +12,7 @@ import json
 import ./declaration { Declaration }
 import ./fields { FieldPath, path_spelling, spell_path }
 import ./keys
-import ./ownership { Blocked, Table }
+import ./ownership { Blocked, Field, Table }
 import ./reading { read_declaration }
 import ./restoring { restore_table }
 import ./writing { write_record }
@@ -169,9 +169,32 @@ pub fn SharedRecord.owned_by(self, writer: Str) -> Text {
 // Returns the owners of every field, sorted by path. An object, a keyed list or an item is a field
 // too, which is shared by everyone who declares it.
 pub fn SharedRecord.ownership(self) -> Ownership {
-  var rows = @table.fields.map((path, field) => (spell_path(path), field.owners.keys().sorted()))
+  claim @table.is_listed_by(result)
+  claim is_ascending(result.keys()) and every _, owners in result { is_ascending(owners) }
+
+  var rows = @table.fields.map((path, field) => row_of(path, field))
   rows.sort()
-  Map.of_pairs(rows)
+  prove rows.all_distinct(row => row.0)
+  prove every at in 1..rows.size { rows[at - 1].0 < rows[at].0 }
+  spec sorted = rows
+
+  // Map.of_pairs would do, but it claims nothing about the order.
+  var ownership = Ownership()
+  for at, (spelled, owners) in take rows {
+    invariant ownership.size == at and every done in 0..at {
+      ownership.key_at(done) == sorted[done].0 and ownership.value_at(done) == sorted[done].1
+    }
+
+    ownership[spelled] = owners
+  }
+
+  ownership
+}
+
+fn row_of(path: FieldPath, field: Field) -> (Text, List<Text>) {
+  claim result.0 == path_spelling(path) and field.is_owned_by(result.1) and is_ascending(result.1)
+
+  (spell_path(path), field.owners.keys().sorted())
 }
 
 // The claims are written in terms of these definitions.

@@ -3,7 +3,7 @@
 part proofs/ownership
 
 import ./declaration { Declaration }
-import ./fields { FieldPath, Step, Value }
+import ./fields { FieldPath, Step, Value, path_spelling }
 
 pub data Field { value: Value, owners: Set<Text> }
 
@@ -274,4 +274,20 @@ pub spec fn Table.follows(self, writer: Str, declaration: Declaration) -> Bool {
 pub spec fn Table.is_same_as(self, other: Table) -> Bool {
   @fields == other.fields
     and every at in 0..@fields.size { @fields.key_at(at) == other.fields.key_at(at) }
+}
+
+// Whether `ownership` has a row for each field, with just its owners, and no other rows.
+pub spec fn Table.is_listed_by(self, ownership: Map<Text, List<Text>>) -> Bool {
+  (every path, field in @fields {
+    any spelled, owners in ownership {
+      spelled == path_spelling(path) and field.is_owned_by(owners)
+    }
+  })
+    and every spelled, _ in ownership {
+      any path, _ in @fields { spelled == path_spelling(path) }
+    }
+}
+
+pub spec fn Field.is_owned_by(self, owners: [Text]) -> Bool {
+  every owner: Text { @owners.has(owner) == owners.has(owner) }
 }
