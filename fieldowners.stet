@@ -12,9 +12,9 @@ import json
 import ./declaration { Declaration }
 import ./fields { FieldPath, path_spelling, spell_path }
 import ./keys
-import ./ownership { Blocked, Field, Table }
+import ./ownership { Blocked, Field, Table, lists_owners }
 import ./reading { read_declaration }
-import ./restoring { restore_table }
+import ./restoring { fits, restore_table }
 import ./writing { write_record }
 
 // A JSON object, and the owners of each of its fields.
@@ -67,6 +67,19 @@ pub fn SharedRecord.restore(
   ownership: Ownership,
   take keyed_lists: List<KeyedList> = [],
 ) -> SharedRecord fails Mismatch | json.Error {
+  claim if succeeds { result.keyed_lists == old keyed_lists }
+  claim (fails json.Error { .. }) == (read_declaration(record, old keyed_lists) fails)
+
+  // The result has the record's fields and the owners that were given. That's refused only if no
+  // sound table has both.
+  claim if read_declaration(record, old keyed_lists) returns declared {
+    if succeeds {
+      fits(result.table, declared, ownership, old keyed_lists)
+    } else {
+      every table: Table { not fits(table, declared, ownership, old keyed_lists) }
+    }
+  }
+
   table = restore_table(record, ownership, keyed_lists)
   SharedRecord { keyed_lists, table }
 }
@@ -169,7 +182,7 @@ pub fn SharedRecord.owned_by(self, writer: Str) -> Text {
 // Returns the owners of every field, sorted by path. An object, a keyed list or an item is a field
 // too, which is shared by everyone who declares it.
 pub fn SharedRecord.ownership(self) -> Ownership {
-  claim @table.is_listed_by(result)
+  claim lists_owners(result, @table.fields)
   claim is_ascending(result.keys()) and every _, owners in result { is_ascending(owners) }
 
   var rows = @table.fields.map((path, field) => row_of(path, field))

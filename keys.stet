@@ -1,5 +1,7 @@
 // Which lists are keyed, and how their items are told apart.
 
+part proofs/keys
+
 import json
 import ./fields { Step }
 import ./spelling { Key, KeyMember, KeyValue, keys_are_spelled_apart }
@@ -11,13 +13,22 @@ pub data KeyedList { at: List<Text>, key: List<Text> }
 // Returns the first of `lists` that's at this path.
 pub fn keyed_list_at(lists: [KeyedList], path: [Step]) -> read KeyedList? {
   from lists
+  claim result == list_for(lists, path)
 
   lists.first_where(list => is_at(list, path))
 }
 
 fn is_at(list: KeyedList, path: [Step]) -> Bool {
+  claim result == leads_to(list, member_names(path))
+
   var matched = 0
-  for step in path {
+  for depth, step in path {
+    invariant matched == member_names(path[..depth]).size and matched <= list.at.size
+    invariant every at in 0..matched {
+      list.at[at] == "*" or list.at[at] == member_names(path[..depth])[at]
+    }
+
+    proof names_of_prefix(path, depth + 1)
     :member(name) = step else continue
     wanted = list.at.get(matched) else return false
     if wanted != "*" and wanted != name { return false }
@@ -71,4 +82,22 @@ pub proof fn keys_tell_items_apart(list: KeyedList, a: json.Node, b: json.Node) 
   if key_members(list, a) returns of_a and key_members(list, b) returns of_b {
     keys_are_spelled_apart(of_a, of_b)
   }
+}
+
+// The claims are written in terms of these definitions.
+
+pub spec fn member_names(path: [Step]) -> [Text] {
+  last = path.last() else return []
+  earlier = member_names(path[..path.size - 1])
+  if last is :member(name) { earlier + [name] } else { earlier }
+}
+
+pub spec fn leads_to(list: KeyedList, names: [Text]) -> Bool {
+  list.at.size == names.size
+    and every at, wanted in list.at { wanted == "*" or wanted == names[at] }
+}
+
+// The first of `lists` that leads to this path, whichever items the path goes through.
+pub spec fn list_for(lists: [KeyedList], path: [Step]) -> KeyedList? {
+  lists.first_where(list => leads_to(list, member_names(path)))
 }

@@ -26,6 +26,9 @@ pub fn Table.new() -> Table { Table { fields: Map() } }
 
 // Makes a table from fields that come from outside.
 pub fn Table.of(take fields: Map<FieldPath, Field>) -> Table fails Unsound {
+  claim if succeeds { identical(result.fields, old fields) }
+  claim succeeds == is_sound(old fields)
+
   for path, field in fields {
     if field.owners.is_empty() { fail :unowned(path) }
     if not is_enclosed(fields, path, field) { fail :not_enclosed(path) }
@@ -184,6 +187,14 @@ pub spec fn encloses(around: Field?, step: Step, inner: Field) -> Bool {
     and every owner in inner.owners { outer.owners.has(owner) }
 }
 
+// Whether these fields meet the claims on Table.
+pub spec fn is_sound(fields: Map<FieldPath, Field>) -> Bool {
+  every path, field in fields {
+    not field.owners.is_empty()
+      and every depth in 1..path.size { encloses(fields.get(path[..depth]), path[depth], field) }
+  }
+}
+
 pub spec fn Table.value_at(self, path: [Step]) -> Value? { @fields.get(path)?.value }
 
 pub spec fn Table.owns(self, writer: Str, path: [Step]) -> Bool {
@@ -277,14 +288,14 @@ pub spec fn Table.is_same_as(self, other: Table) -> Bool {
 }
 
 // Whether `ownership` has a row for each field, with just its owners, and no other rows.
-pub spec fn Table.is_listed_by(self, ownership: Map<Text, List<Text>>) -> Bool {
-  (every path, field in @fields {
+pub spec fn lists_owners(ownership: Map<Text, List<Text>>, fields: Map<FieldPath, Field>) -> Bool {
+  (every path, field in fields {
     any spelled, owners in ownership {
       spelled == path_spelling(path) and field.is_owned_by(owners)
     }
   })
     and every spelled, _ in ownership {
-      any path, _ in @fields { spelled == path_spelling(path) }
+      any path, _ in fields { spelled == path_spelling(path) }
     }
 }
 

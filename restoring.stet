@@ -1,9 +1,12 @@
 // Rebuilds a table from a record and the ownership that was saved with it.
 
+part proofs/restoring
+
 import json
-import ./fields { FieldPath, Step, spell_path }
-import ./keys { KeyedList, keyed_list_at }
-import ./ownership { Field, Table, Unsound }
+import ./declaration { Declaration }
+import ./fields { FieldPath, Step, path_spelling, spell_path }
+import ./keys { KeyedList, keyed_list_at, list_for }
+import ./ownership { Field, Table, Unsound, is_sound, lists_owners }
 import ./reading { read_declaration }
 
 pub data Mismatch { path: Text, problem: Problem }
@@ -25,8 +28,67 @@ pub fn restore_table(
   ownership: Map<Text, List<Text>>,
   keyed_lists: [KeyedList],
 ) -> Table fails Mismatch | json.Error {
+  claim (fails json.Error { .. }) == (read_declaration(record, keyed_lists) fails)
+  claim if succeeds and read_declaration(record, keyed_lists) returns declared {
+    fits(result, declared, ownership, keyed_lists)
+  }
+
+  // It isn't refused if there's any table that it could have come from.
+  claim if read_declaration(record, keyed_lists) returns declared {
+    every table: Table {
+      if fits(table, declared, ownership, keyed_lists) { succeeds }
+    }
+  }
+
+  declared = read_declaration(record, keyed_lists)
+  fields = with_owners(declared, ownership)
+  prove every source: Table {
+    if fits(source, declared, ownership, keyed_lists) { is_sound(fields) }
+  } by {
+    sound_if_paired(source, fields, declared, ownership)
+  }
+
+  table = Table.of(fields) catch Unsound(unsound) {
+    fail match unsound {
+      :unowned(path) => mismatch(path, :no_owner)
+      :not_enclosed(path) => mismatch(path, :container_not_owned)
+    }
+  }
+
+  prove every source: Table {
+    if fits(source, declared, ownership, keyed_lists) { owners_own_keys(table, keyed_lists) }
+  } by {
+    keys_owned_if_paired(source, table, declared, ownership, keyed_lists)
+  }
+
+  check_keys(table, keyed_lists)
+  table
+}
+
+// Gives each of a record's fields its owners.
+fn with_owners(record: Declaration, ownership: Map<Text, List<Text>>) -> Map<FieldPath, Field>
+    fails Mismatch {
+  claim if succeeds { is_pairing(result, record, ownership) }
+  claim every table: Table {
+    if is_pairing(table.fields, record, ownership) { succeeds }
+  }
+
   var fields = Map<FieldPath, Field>(), paths = Set<Text>()
-  for path, value in read_declaration(record, keyed_lists).values {
+  for path, value in record.values {
+    invariant every each: FieldPath {
+      fields.get(each)?.value == if _rest.has(each) { none } else { record.values.get(each) }
+    }
+
+    invariant every each, field in fields {
+      not field.owners.has("") and any spelled, owners in ownership {
+        spelled == path_spelling(each) and field.is_owned_by(owners) and paths.has(spelled)
+      }
+    }
+
+    invariant every spelled in paths {
+      any each, _ in fields { spelled == path_spelling(each) }
+    }
+
     spelled = spell_path(path)
     owners = ownership.get(spelled) else fail mismatch(path, :no_owner)
     if owners.has("") { fail mismatch(path, :unnamed_owner) }
@@ -38,19 +100,13 @@ pub fn restore_table(
     if not paths.has(path) { fail Mismatch { path, problem: :not_in_record } }
   }
 
-  table = Table.of(fields) catch Unsound(unsound) {
-    fail match unsound {
-      :unowned(path) => mismatch(path, :no_owner)
-      :not_enclosed(path) => mismatch(path, :container_not_owned)
-    }
-  }
-
-  check_keys(table, keyed_lists)
-  table
+  fields
 }
 
 // If an item's owner didn't own its key, the key could be removed and the item left behind.
 fn check_keys(table: Table, keyed_lists: [KeyedList]) fails Mismatch {
+  claim succeeds == owners_own_keys(table, keyed_lists)
+
   for path, item in table.fields {
     if path.last() is not some(:item(_)) { continue }
     list = keyed_list_at(keyed_lists, path) else panic("an item isn't in a keyed list")
@@ -63,4 +119,39 @@ fn check_keys(table: Table, keyed_lists: [KeyedList]) fails Mismatch {
 
 fn mismatch(path: [Step], problem: Problem) -> Mismatch {
   Mismatch { path: spell_path(path), problem }
+}
+
+// The claims are written in terms of these definitions.
+
+// Whether the table has just the record's fields with the owners that `ownership` lists,
+// and each of those has a name and owns the keys of its items.
+pub spec fn fits(
+  table: Table,
+  record: Declaration,
+  ownership: Map<Text, List<Text>>,
+  keyed_lists: [KeyedList],
+) -> Bool {
+  is_pairing(table.fields, record, ownership) and owners_own_keys(table, keyed_lists)
+}
+
+pub spec fn is_pairing(
+  fields: Map<FieldPath, Field>,
+  record: Declaration,
+  ownership: Map<Text, List<Text>>,
+) -> Bool {
+  (every path: FieldPath { fields.get(path)?.value == record.values.get(path) })
+    and lists_owners(ownership, fields)
+    and every _, field in fields { not field.owners.has("") }
+}
+
+pub spec fn owners_own_keys(table: Table, keyed_lists: [KeyedList]) -> Bool {
+  every path, item in table.fields {
+    if path.last() is some(:item(_)) and list_for(keyed_lists, path) is some(list) {
+      every name in list.key {
+        every owner in item.owners {
+          table.fields.get(path + [Step.member(name)]) is some(key) and key.owners.has(owner)
+        }
+      }
+    }
+  }
 }

@@ -1,0 +1,43 @@
+part of restoring
+
+// A record and an ownership leave no choice of fields. So if a sound table has them, they're sound.
+proof fn only_one_pairing(
+  table: Table,
+  fields: Map<FieldPath, Field>,
+  record: Declaration,
+  ownership: Map<Text, List<Text>>,
+) {
+  require is_pairing(table.fields, record, ownership), is_pairing(fields, record, ownership)
+  claim every path: FieldPath { fields.get(path) == table.fields.get(path) }
+
+  prove every path, field in fields {
+    table.fields.get(path) is some(same)
+      and same.value == field.value
+      and every owner: Text { same.owners.has(owner) == field.owners.has(owner) }
+  }
+}
+
+proof fn sound_if_paired(
+  table: Table,
+  fields: Map<FieldPath, Field>,
+  record: Declaration,
+  ownership: Map<Text, List<Text>>,
+) {
+  require is_pairing(table.fields, record, ownership), is_pairing(fields, record, ownership)
+  claim is_sound(fields)
+
+  only_one_pairing(table, fields, record, ownership)
+}
+
+proof fn keys_owned_if_paired(
+  table: Table,
+  other: Table,
+  record: Declaration,
+  ownership: Map<Text, List<Text>>,
+  keyed_lists: [KeyedList],
+) {
+  require fits(table, record, ownership, keyed_lists), is_pairing(other.fields, record, ownership)
+  claim owners_own_keys(other, keyed_lists)
+
+  only_one_pairing(table, other.fields, record, ownership)
+}
