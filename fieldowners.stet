@@ -95,7 +95,7 @@ pub fn SharedRecord.submit(self, writer: Str, declaration: Str, force: Bool = fa
     fails Conflicts | UnnamedWriter | json.Error {
   // Without force, no other writer loses a field or sees its value change.
   claim if succeeds and not force { result.table.keeps_others_fields(@table, writer) }
-  claim if succeeds { result.keyed_lists == @keyed_lists }
+  claim if succeeds { identical(result.keyed_lists, @keyed_lists) }
 
   // A submission needs a writer's name, and a declaration that can be read.
   claim (fails UnnamedWriter {}) == writer.is_empty()
@@ -131,10 +131,16 @@ pub fn SharedRecord.submit(self, writer: Str, declaration: Str, force: Bool = fa
 
   // The writer gets what it declared, others lose only what that overwrites, and a field that's
   // left out goes only with its last owner. ownership.stet defines these.
-  claim if succeeds and read_declaration(declaration, @keyed_lists) returns declared {
-    result.table.follows(writer, declared)
+  claim if succeeds {
+    read_declaration(declaration, @keyed_lists) returns declared
+      and result.table.follows(writer, declared)
       and result.table.takes_only_overwritten(@table, writer, declared)
       and result.table.drops_only_abandoned(@table, writer, declared)
+  }
+
+  // A declaration that's already in effect is accepted, and changes nothing.
+  claim if not writer.is_empty() and read_declaration(declaration, @keyed_lists) returns declared {
+    if @table.follows(writer, declared) { succeeds and result.is_same_as(self) }
   }
 
   if writer.is_empty() { fail UnnamedWriter {} }
@@ -211,6 +217,10 @@ fn row_of(path: FieldPath, field: Field) -> (Text, List<Text>) {
 }
 
 // The claims are written in terms of these definitions.
+
+internal spec fn SharedRecord.is_same_as(self, other: SharedRecord) -> Bool {
+  @keyed_lists == other.keyed_lists and @table.is_same_as(other.table)
+}
 
 // Whether these are sorted, with none repeated.
 spec fn is_ascending(texts: [Text]) -> Bool {

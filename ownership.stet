@@ -115,7 +115,8 @@ fn Table.overridden(self, writer: Str, declaration: Declaration) -> Table {
   for path, _ in @fields {
     invariant if @follows(writer, declaration) {
       fields.size + _rest.size() == @fields.size and every at in 0..fields.size {
-        fields.key_at(at) == @fields.key_at(at) and fields.value_at(at) == @fields.value_at(at)
+        fields.key_at(at) == @fields.key_at(at)
+          and identical(fields.value_at(at), @fields.value_at(at))
       }
     }
 
@@ -133,7 +134,8 @@ fn Table.overridden(self, writer: Str, declaration: Declaration) -> Table {
   for path, _ in declaration.values {
     invariant if @follows(writer, declaration) {
       fields.size == @fields.size and every at in 0..fields.size {
-        fields.key_at(at) == @fields.key_at(at) and fields.value_at(at) == @fields.value_at(at)
+        fields.key_at(at) == @fields.key_at(at)
+          and identical(fields.value_at(at), @fields.value_at(at))
       }
     }
 
@@ -162,7 +164,7 @@ fn Table.overridden(self, writer: Str, declaration: Declaration) -> Table {
 // Returns the field at this path once the declaration is accepted, or none if there won't be one.
 fn Table.field_after(self, path: [Step], writer: Str, declaration: Declaration) -> Field? {
   claim @becomes(path, result, writer, declaration)
-  claim if @follows(writer, declaration) { result == @fields.get(path) }
+  claim if @follows(writer, declaration) { identical(result, @fields.get(path)) }
 
   var owners = Set<Text>()
   if @fields.get(path) is some(field) and not declaration.rules_out(path, field.value) {
@@ -283,8 +285,7 @@ pub spec fn Table.follows(self, writer: Str, declaration: Declaration) -> Bool {
 
 // Whether both have the same fields in the same order, with the same values and owners.
 pub spec fn Table.is_same_as(self, other: Table) -> Bool {
-  @fields == other.fields
-    and every at in 0..@fields.size { @fields.key_at(at) == other.fields.key_at(at) }
+  identical(@fields.entry_list(), other.fields.entry_list())
 }
 
 // Whether `ownership` has a row for each field, with just its owners, and no other rows.
