@@ -15,7 +15,7 @@ import ./keys
 import ./ownership { Blocked, Field, Table, lists_owners }
 import ./reading { read_declaration }
 import ./restoring { fits, restore_table }
-import ./writing { write_record }
+import ./writing { record_json, write_record }
 
 // A JSON object, and the owners of each of its fields.
 pub type SharedRecord { keyed_lists: List<KeyedList>, table: Table }
@@ -177,12 +177,18 @@ fn SharedRecord.conflict_at(self, path: FieldPath, writer: Str) -> Conflict {
 }
 
 // Returns the record as JSON. Members and keyed items are in the order that they were added.
-pub fn SharedRecord.record(self) -> Text { write_record(@table, _ => true) }
+pub fn SharedRecord.record(self) -> Text {
+  claim result == record_json(@table.fields.entry_list(), none)
+
+  write_record(@table, none)
+}
 
 // Returns the part of the record that a writer owns, as JSON. Submitting it changes nothing, so a
 // writer can edit it to change one field and keep the rest.
 pub fn SharedRecord.owned_by(self, writer: Str) -> Text {
-  write_record(@table, field => field.owners.has(writer))
+  claim result == record_json(@table.fields.entry_list(), writer)
+
+  write_record(@table, writer)
 }
 
 // Returns the owners of every field, sorted by path. An object, a keyed list or an item is a field
