@@ -8,6 +8,8 @@
 
 pub module
 
+part proofs/fieldowners
+
 import json
 import ./declaration { Declaration }
 import ./fields { FieldPath, path_spelling, spell_path }
@@ -229,9 +231,7 @@ internal spec fn SharedRecord.is_same_as(self, other: SharedRecord) -> Bool {
 }
 
 // Whether these are sorted, with none repeated.
-spec fn is_ascending(texts: [Text]) -> Bool {
-  every at in 1..texts.size { texts[at - 1] < texts[at] }
-}
+spec fn is_ascending(texts: [Text]) -> Bool { texts.strictly_sorted((a, b) => a < b) }
 
 // Whether this conflict names the field at `path`, and its owners other than `writer`.
 spec fn SharedRecord.reports(self, conflict: Conflict, path: FieldPath, writer: Str) -> Bool {

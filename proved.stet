@@ -1,7 +1,7 @@
 // Laws about more than one submission. This file is only here for its proofs.
 
 import ./declaration { Declaration }
-import ./fieldowners { SharedRecord }
+import ./fieldowners { KeyedList, SharedRecord, listed_alike, only_one_listing }
 import ./ownership { Table }
 
 // Once a declaration is accepted, it's accepted again, with or without force, and changes nothing.
@@ -18,7 +18,7 @@ pub proof fn twice_is_once(
   }
 }
 
-// The same holds of the call that users make.
+// The same holds of the call that users make, down to the JSON and the ownership that they read.
 pub fn resubmitting_changes_nothing(
   config: SharedRecord,
   writer: Str,
@@ -30,5 +30,24 @@ pub fn resubmitting_changes_nothing(
 
   once = config.submit(writer, declaration, force) catch _ { return proof_only(true) }
   twice = once.submit(writer, declaration, force_again) catch _ { return proof_only(false) }
-  proof_only(twice.is_same_as(once))
+  is_same_record = twice.record() == once.record()
+  (before, after) = (once.ownership(), twice.ownership())
+  proof listed_alike(once, twice, before)
+  proof only_one_listing(twice, before, after)
+  proof_only(is_same_record and after == before and twice.is_same_as(once))
+}
+
+// If a saved ownership is restored at all, everyone owns what they did, whatever record it's given.
+pub fn restoring_keeps_ownership(
+  config: SharedRecord,
+  record: Str,
+  keyed_lists: List<KeyedList>,
+) -> Bool {
+  claim result
+
+  saved = config.ownership()
+  restored = SharedRecord.restore(record, saved, keyed_lists) catch _ { return true }
+  after = restored.ownership()
+  proof only_one_listing(restored, saved, after)
+  after == saved
 }
