@@ -4,6 +4,7 @@ part proofs/keys
 
 import json
 import ./fields { Step }
+import ./json_text { is_readable, key_at, scalar_spelling }
 import ./spelling { Key, KeyMember, KeyValue, keys_are_spelled_apart }
 
 // `at` names only members, so it passes through the items along the way.
@@ -40,15 +41,30 @@ fn is_at(list: KeyedList, path: [Step]) -> Bool {
 
 // Returns the step to an item. Two items get the same step just when their keys' values are equal.
 pub fn step_to(list: KeyedList, item: json.Node) -> Step fails json.Error {
+  claim if succeeds and is_readable(item) {
+    result is :item(key) and key.text == key_at(item.document_text(), item.offset(), list.key)
+  }
+
   if item.value() is not :object(_) { fail item.error("must be an object, as its list is keyed") }
 
-  :item(Key.of(key_members(list, item)))
+  members = key_members(list, item)
+  proof key_is_joined(members)
+  :item(Key.of(members))
 }
 
 fn key_members(list: KeyedList, item: json.Node) -> List<KeyMember> fails json.Error {
   claim if succeeds {
     result.size == list.key.size and every at, name in list.key {
       result[at].name == name and result[at].value == key_value(item.at(name))
+    }
+  }
+
+  claim if succeeds and is_readable(item) {
+    every member in result {
+      spelling.value_spelling(member.value) == scalar_spelling(
+        item.document_text(),
+        json.first_member_offset(item.document_text(), item.offset(), member.name),
+      )
     }
   }
 
@@ -63,6 +79,10 @@ pub fn key_value(member: json.Node) -> KeyValue fails json.Error {
     :bool(flag) => succeeds and result == :bool(flag)
     :number(written) => if succeeds { result is :number(kept) and kept == json.normalize(written) }
     else => fails
+  }
+
+  claim if succeeds and member.is_parsed() {
+    spelling.value_spelling(result) == scalar_spelling(member.document_text(), member.offset())
   }
 
   match member.value() {
