@@ -15,6 +15,11 @@ pub fn Declaration.new() -> Declaration { Declaration { values: Map() } }
 pub fn Declaration.add(edit self, path: [Step], take value: Value) -> Bool {
   require not path.is_empty()
   require path.size == 1 or @values.get(path[..path.size - 1]) == path[path.size - 1].container()
+  claim result == not (old @values).has(path)
+  claim every other: FieldPath {
+    @values.get(other)
+      == if result and other == path { some(old value) } else { (old @values).get(other) }
+  }
 
   if @values.has(path) { return false }
   @values[path] = value

@@ -13,6 +13,7 @@ part proofs/fieldowners
 import json
 import ./declaration { Declaration }
 import ./fields { FieldPath, path_spelling, spell_path }
+import ./json_text { is_declared_by }
 import ./keys
 import ./ownership { Blocked, Field, Table, lists_owners }
 import ./reading { read_declaration }
@@ -135,6 +136,7 @@ pub fn SharedRecord.submit(self, writer: Str, declaration: Str, force: Bool = fa
   // left out goes only with its last owner. ownership.stet defines these.
   claim if succeeds {
     read_declaration(declaration, @keyed_lists) returns declared
+      and is_declared_by(declared, declaration, @keyed_lists)
       and result.table.follows(writer, declared)
       and result.table.takes_only_overwritten(@table, writer, declared)
       and result.table.drops_only_abandoned(@table, writer, declared)

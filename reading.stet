@@ -1,17 +1,26 @@
 // Takes a JSON object apart into the fields that it declares.
 
+part proofs/reading
+
 import json
+import json/grammar
 import ./declaration { Declaration }
-import ./fields { FieldPath, Value }
-import ./keys { KeyedList, keyed_list_at, step_to }
+import ./fields { FieldPath, Step, Value }
+import ./json_text {
+  is_declared_by, is_readable, is_value_at, key_at, normalized, offset_of, position_of,
+}
+import ./keys { KeyedList, keyed_list_at, list_for, step_to }
 
 pub fn read_declaration(text: Str, keyed_lists: [KeyedList]) -> Declaration fails json.Error {
+  claim if succeeds { is_declared_by(result, text, keyed_lists) }
+
   // Unlike `parse`, this refuses what's over 100 levels deep.
   document = json.parse_with(text, json.Options {})
 
   // Half a pair is read as U+FFFD, so two different names could end up as one field.
   if json.has_lone_surrogate(text) { fail document.root().error("has half a surrogate pair") }
 
+  proof mark_is_no_surrogate(text)
   var reader = Reader { keyed_lists }
   reader.read_members(document.root())
   reader.declaration
@@ -25,24 +34,54 @@ type Reader {
 }
 
 fn Reader.read_members(edit self, object: json.Node) fails json.Error {
+  spec is_on_track = (old self).is_entering(object)
+
+  claim if succeeds { @is_back_at(old self) }
+  claim if succeeds and is_on_track { @has_read_inside(object, old @declaration) }
+
+  spec var count = 0
   for member in object.entries() {
+    invariant @is_back_at(old self)
+    invariant if is_on_track { are_members_after(_rest, object, count) }
+    invariant if is_on_track { @has_read(object, count, old @declaration) }
+
     @path.push(:member(member.name))
 
     // allow(may-not-terminate): each call goes one level down a document of at most 100.
     @read_field(member.value)
     _ = @path.pop()
+    spec count += 1
   }
+
+  proof if is_on_track { read_to_the_end(self, object, count, old @declaration) }
 }
 
 fn Reader.read_items(edit self, list: json.Node, keyed: KeyedList) fails json.Error {
+  spec is_on_track = (old self).is_entering(list) and list_for(old @keyed_lists, old @path) == keyed
+
+  claim if succeeds { @is_back_at(old self) }
+  claim if succeeds and is_on_track { @has_read_inside(list, old @declaration) }
+
+  spec var count = 0
   for item in list.items() {
+    invariant @is_back_at(old self)
+    invariant if is_on_track { are_items_after(_rest, list, count) }
+    invariant if is_on_track { @has_read(list, count, old @declaration) }
+
     @path.push(step_to(keyed, item))
     @read_field(item)
     _ = @path.pop()
+    spec count += 1
   }
+
+  proof if is_on_track { read_to_the_end(self, list, count, old @declaration) }
 }
 
 fn Reader.read_field(edit self, node: json.Node) fails json.Error {
+  claim if succeeds { @is_back_at(old self) }
+  claim if succeeds { not (old @declaration).values.has(@path) }
+  claim if succeeds and (old self).is_at(node) { @has_read_all(node, old @declaration) }
+
   if node.value() is :object(_) {
     @declare(node, :object)
     @read_members(node)
@@ -50,11 +89,36 @@ fn Reader.read_field(edit self, node: json.Node) fails json.Error {
     @declare(node, :keyed_list)
     @read_items(node, keyed)
   } else {
-    @declare(node, :whole(json.normalize(node.json())))
+    @declare(node, :whole(whole_value(node)))
+    proof nothing_to_read(self, node)
   }
 }
 
+fn whole_value(node: json.Node) -> Text fails json.Error {
+  claim if succeeds and is_whole_text(node) {
+    result == normalized(json.compact_text_at(node.document_text(), node.offset()))
+  }
+
+  json.normalize(node.json())
+}
+
 fn Reader.declare(edit self, node: json.Node, take value: Value) fails json.Error {
+  claim if succeeds { @is_back_at(old self) }
+  claim if succeeds {
+    not (old @declaration).values.has(@path) and @has_nothing_inside()
+  }
+
+  claim if succeeds {
+    every other: FieldPath {
+      @declaration.values.get(other)
+        == if other == @path { some(old value) } else { (old @declaration).values.get(other) }
+    }
+  }
+
+  proof if @path.size > 0 and not @declaration.values.has(@path) {
+    nothing_inside_undeclared(@declaration, @path)
+  }
+
   // The parser has refused repeated names, so only an item can be declared twice.
   if not @declaration.add(@path, value) { fail node.error("has the same key as an earlier item") }
 }
