@@ -58,6 +58,8 @@ pub type MismatchProblem = restoring.Problem
 // Returns an empty record. A list takes its key from the first of `keyed_lists` that matches it. If
 // none does, it's owned whole.
 pub fn SharedRecord.new(take keyed_lists: List<KeyedList> = []) -> SharedRecord {
+  claim result.table.fields.is_empty() and result.keyed_lists == old keyed_lists
+
   SharedRecord { keyed_lists, table: Table.new() }
 }
 
@@ -75,12 +77,14 @@ pub fn SharedRecord.restore(
 
   // The result has the record's fields and the owners that were given. That's refused only if no
   // sound table has both.
-  claim if read_declaration(record, old keyed_lists) returns declared {
-    if succeeds {
-      fits(result.table, declared, ownership, old keyed_lists)
-    } else {
-      every table: Table { not fits(table, declared, ownership, old keyed_lists) }
-    }
+  claim if succeeds {
+    read_declaration(record, old keyed_lists) returns declared
+      and is_declared_by(declared, record, old keyed_lists)
+      and fits(result.table, declared, ownership, old keyed_lists)
+  }
+
+  claim if fails and read_declaration(record, old keyed_lists) returns declared {
+    every table: Table { not fits(table, declared, ownership, old keyed_lists) }
   }
 
   table = restore_table(record, ownership, keyed_lists)

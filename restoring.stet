@@ -29,8 +29,9 @@ pub fn restore_table(
   keyed_lists: [KeyedList],
 ) -> Table fails Mismatch | json.Error {
   claim (fails json.Error { .. }) == (read_declaration(record, keyed_lists) fails)
-  claim if succeeds and read_declaration(record, keyed_lists) returns declared {
-    fits(result, declared, ownership, keyed_lists)
+  claim if succeeds {
+    read_declaration(record, keyed_lists) returns declared
+      and fits(result, declared, ownership, keyed_lists)
   }
 
   // It isn't refused if there's any table that it could have come from.
@@ -123,8 +124,8 @@ fn mismatch(path: [Step], problem: Problem) -> Mismatch {
 
 // The claims are written in terms of these definitions.
 
-// Whether the table has just the record's fields with the owners that `ownership` lists,
-// and each of those has a name and owns the keys of its items.
+// Whether the table has just the record's fields, with the owners that `ownership` lists, and each
+// of those owners has a name and owns the keys of its items.
 pub spec fn fits(
   table: Table,
   record: Declaration,
