@@ -108,3 +108,28 @@ test "any JSON value comes back with the same meaning" (sample: json.Sample) {
   declaration = json.from_members([("a", sample.tree())]).json()
   expect json.equals(SharedRecord.new().submit("ann", declaration).record(), declaration)
 }
+
+test "values that only look alike conflict" {
+  (first, second) = each(
+    (`"Web"`, `"web"`),
+    (`"a b"`, `"ab"`),
+    (`"null"`, `null`),
+    (`0.1`, `0.10000000000000001`),
+    (`[]`, `{}`),
+    (`[1, 1]`, `[1]`),
+    (`[{"b": null}]`, `[{}]`),
+  )
+
+  config = SharedRecord.new().submit("ann", "\{\"a\": {first}}")
+  expect conflicts(config, "bot", "\{\"a\": {second}}") == "a: ann"
+}
+
+test "a declaration may start with a byte-order mark" {
+  expect SharedRecord.new().submit("ann", "\u{feff}" + ` {"a": 1}`).record() == `{"a":1}`
+}
+
+test "any JSON value agrees with what the record made of it" (sample: json.Sample) {
+  config = SharedRecord.new().submit("ann", json.from_members([("a", sample.tree())]).json())
+  both = config.submit("bot", config.record())
+  expect both.record() == config.record() and both.owned_by("bot") == config.record()
+}

@@ -98,3 +98,27 @@ test "of all ownerships of a small record, just those that submissions lead to a
     }
   }
 }
+
+test "a value that was edited by hand belongs to the field's owners" {
+  edited = sample().record().replace(`"cpu":4`, `"cpu":8`)
+  config = SharedRecord.restore(edited, sample().ownership(), keyed_lists())
+  expect config.owned_by("bot") == `{"pods":[{"id":2,"cpu":8}]}`
+  expect conflicts(config, "ann", `{"pods": [{"id": 2, "cpu": 4}]}`) == "pods[id=2].cpu: bot"
+}
+
+test "a list can be keyed later, by submitting what each writer owns to a new record" {
+  declaration = `{"pods":[{"id":1},{"id":2}]}`
+  unkeyed = SharedRecord.new().submit("ann", declaration).submit("bot", declaration)
+
+  var keyed = SharedRecord.new(keyed_lists())
+  for writer in ["ann", "bot"] { keyed = keyed.submit(writer, unkeyed.owned_by(writer)) }
+  expect keyed.record() == declaration and keyed.ownership()["pods[id=2]"] == ["ann", "bot"]
+}
+
+test "a record of the greatest depth, with an item at the bottom, can be restored" {
+  lists = [KeyedList { at: List.filled(98, Text("a")), key: ["id"] }]
+  record = `{"a":`.repeat(98) + `[{"id":1}]` + "}".repeat(98)
+  config = SharedRecord.new(lists).submit("ann", record)
+  expect config.ownership().size == 100
+  expect SharedRecord.restore(config.record(), config.ownership(), lists).record() == record
+}
