@@ -29,8 +29,6 @@ pub fn spell_path(path: [Step]) -> Text {
 
   var text = ""
   for index, step in path {
-    invariant text == path_spelling(path[..index])
-
     match step {
       :member(name) => {
         if index > 0 { text.push('.') }

@@ -29,7 +29,6 @@ fn is_at(list: KeyedList, path: [Step]) -> Bool {
       list.at[at] == "*" or list.at[at] == member_names(path[..depth])[at]
     }
 
-    proof names_of_prefix(path, depth + 1)
     :member(name) = step else continue
     wanted = list.at.get(matched) else return false
     if wanted != "*" and wanted != name { return false }

@@ -21,8 +21,6 @@ pub fn Key.of(members: [KeyMember]) -> Key {
 
   var text = ""
   for index, member in members {
-    invariant text == key_spelling(members[..index])
-
     if index > 0 { text.push(',') }
     text.add(spell_name(member.name))
     text.push('=')

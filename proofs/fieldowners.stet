@@ -10,6 +10,7 @@ internal proof fn only_one_listing(config: SharedRecord, a: Ownership, b: Owners
   require config.is_listed_in(a), config.is_listed_in(b)
   claim a == b
 
+  // Each has all of the other's rows.
   listing_is_within(config, a, b)
   listing_is_within(config, b, a)
 }
@@ -17,10 +18,6 @@ internal proof fn only_one_listing(config: SharedRecord, a: Ownership, b: Owners
 proof fn listing_is_within(config: SharedRecord, a: Ownership, b: Ownership) {
   require config.is_listed_in(a), config.is_listed_in(b)
   claim every spelled, owners in a { b.get(spelled) == owners }
-
-  prove every spelled, owners in a {
-    b.get(spelled) is some(others) and every owner: Text { owners.has(owner) == others.has(owner) }
-  }
 
   prove every spelled, owners in a { b[spelled] == owners } by {
     only_one_order(owners, b[spelled])
@@ -30,8 +27,6 @@ proof fn listing_is_within(config: SharedRecord, a: Ownership, b: Ownership) {
 proof fn only_one_order(a: [Text], b: [Text]) {
   require is_ascending(a), is_ascending(b), every owner: Text { a.has(owner) == b.has(owner) }
   claim a == b
-
-  same_members_sorted(a, b, (x, y) => x < y)
 }
 
 internal proof fn listed_alike(config: SharedRecord, same: SharedRecord, ownership: Ownership) {

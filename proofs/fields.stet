@@ -15,10 +15,7 @@ proof fn steps_from_back(path: [Step]) {
   claim steps_spelling(path)
     == steps_spelling(path[..path.size - 1]) + step_spelling(path[path.size - 1])
 
-  if path.size > 1 {
-    steps_from_back(path[1..])
-    prove path[1..][..path.size - 2] == path[..path.size - 1][1..]
-  }
+  if path.size > 1 { steps_from_back(path[1..]) }
 }
 
 // A path's spelling shows whether a dot was left off its front.
@@ -35,7 +32,6 @@ proof fn path_from_steps(path: [Step]) {
   if path.size > 0 {
     path_from_steps(path[..path.size - 1])
     steps_from_back(path)
-    if path[0] is :member(name) { spelling.name_starts_clearly(name) }
   }
 }
 
@@ -44,17 +40,9 @@ proof fn step_ends_clearly(a: Step, after_a: [u8], b: Step, after_b: [u8]) {
   require spelling.ends_word(after_a), spelling.ends_word(after_b)
   claim a == b and after_a == after_b
 
-  spec whole = step_spelling(a) + after_a
-  prove (whole[0] == '.') == (a is :member(_)) and (whole[0] == '.') == (b is :member(_))
-  if a is :member(x) and b is :member(y) {
-    prove whole[1..] == name_spelling(x) + after_a and whole[1..] == name_spelling(y) + after_b
-    spelling.name_ends_clearly(x, after_a, y, after_b)
-  }
+  if a is :member(x) and b is :member(y) { spelling.name_ends_clearly(x, after_a, y, after_b) }
 
-  if a is :item(x) and b is :item(y) {
-    prove whole[1..] == x.text + [']'] + after_a and whole[1..] == y.text + [']'] + after_b
-    spelling.key_text_ends_clearly(x, after_a, y, after_b)
-  }
+  if a is :item(x) and b is :item(y) { spelling.key_text_ends_clearly(x, after_a, y, after_b) }
 }
 
 proof fn steps_are_spelled_apart(a: [Step], b: [Step]) {

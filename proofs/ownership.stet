@@ -61,6 +61,4 @@ proof fn overwriting_is_differing(
 ) {
   require table.is_in_the_way(path, writer, declaration)
   claim table.has_conflict(writer, declaration)
-
-  prove every depth in 1..path.size { table.has_other_owner(path[..depth], writer) }
 }

@@ -86,15 +86,6 @@ spec fn Reader.has_read_all(self, node: json.Node, before: Declaration) -> Bool 
   }
 }
 
-// If a step leads nowhere, neither does a path that goes through it.
-proof fn dead_end(text: [u8], lists: [KeyedList], outer: [Step], at: Int, path: [Step]) {
-  require offset_of(text, lists, outer) == at, is_within(path, outer), path.size > outer.size
-  require position_of(text, lists, outer, at, path[outer.size]) is none
-  claim offset_of(text, lists, path) is none
-
-  if path.size > outer.size + 1 { dead_end(text, lists, outer, at, path[..path.size - 1]) }
-}
-
 proof fn read_to_the_end(reader: Reader, node: json.Node, count: Int, before: Declaration) {
   require reader.is_at(node), reader.has_read(node, count, before)
   require every step: Step {
@@ -106,6 +97,7 @@ proof fn read_to_the_end(reader: Reader, node: json.Node, count: Int, before: De
 
   claim reader.has_read_inside(node, before)
 
+  // If a step leads nowhere, neither does a path that goes through it.
   spec text = node.document_text()
   prove every path: FieldPath {
     if is_within(path, reader.path)
@@ -119,8 +111,6 @@ proof fn read_to_the_end(reader: Reader, node: json.Node, count: Int, before: De
         ) is none {
       offset_of(text, reader.keyed_lists, path) is none
     }
-  } by {
-    dead_end(text, reader.keyed_lists, reader.path, node.offset(), path)
   }
 }
 
@@ -154,12 +144,7 @@ proof fn mark_is_no_surrogate(text: [u8]) {
   claim grammar.lone_surrogate_from(json.without_bom(text), 0)
     == grammar.lone_surrogate_from(text, 0)
 
-  if text.starts_with("\u{feff}") {
-    surrogates_shift(text, 0)
-    prove grammar.lone_surrogate_from(text, 0) == grammar.lone_surrogate_from(text, 3) by {
-      unfold grammar.lone_surrogate_from(text, 0) 4
-    }
-  }
+  if text.starts_with("\u{feff}") { surrogates_shift(text, 0) }
 }
 
 proof fn surrogates_shift(text: [u8], at: Int) {

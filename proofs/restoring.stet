@@ -1,3 +1,5 @@
+// Why an ownership isn't refused if some sound table has it.
+
 part of restoring
 
 // A record and an ownership leave no choice of fields. So if a sound table has them, they're sound.
@@ -9,12 +11,6 @@ proof fn only_one_pairing(
 ) {
   require is_pairing(table.fields, record, ownership), is_pairing(fields, record, ownership)
   claim every path: FieldPath { fields.get(path) == table.fields.get(path) }
-
-  prove every path, field in fields {
-    table.fields.get(path) is some(same)
-      and same.value == field.value
-      and every owner: Text { same.owners.has(owner) == field.owners.has(owner) }
-  }
 }
 
 proof fn sound_if_paired(

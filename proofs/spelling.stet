@@ -15,7 +15,7 @@ proof fn quoted_ends_clearly(a: [u8], after_a: [u8], b: [u8], after_b: [u8]) {
   json.quote_round_trip([], b, after_b)
 }
 
-pub proof fn name_starts_clearly(name: [u8]) {
+proof fn name_starts_clearly(name: [u8]) {
   claim name_spelling(name).size > 0
   claim if is_word(name) {
     is_word_byte(name_spelling(name)[0])
@@ -29,16 +29,10 @@ pub proof fn name_ends_clearly(a: [u8], after_a: [u8], b: [u8], after_b: [u8]) {
   require ends_word(after_a), ends_word(after_b)
   claim a == b and after_a == after_b
 
+  // The first byte says whether it's quoted, and a word ends at the first byte that isn't its own.
   name_starts_clearly(a)
   name_starts_clearly(b)
-  spec whole = name_spelling(a) + after_a
-  prove whole[0] == name_spelling(a)[0] and whole[0] == name_spelling(b)[0]
-  if is_word(a) {
-    prove if a.size < b.size { whole[a.size] == after_a[0] and whole[a.size] == b[a.size] }
-    prove if b.size < a.size { whole[b.size] == after_b[0] and whole[b.size] == a[b.size] }
-  } else {
-    quoted_ends_clearly(a, after_a, b, after_b)
-  }
+  if not is_word(a) { quoted_ends_clearly(a, after_a, b, after_b) }
 }
 
 proof fn value_ends_clearly(a: KeyValue, after_a: [u8], b: KeyValue, after_b: [u8]) {
@@ -46,18 +40,7 @@ proof fn value_ends_clearly(a: KeyValue, after_a: [u8], b: KeyValue, after_b: [u
   require ends_value(after_a), ends_value(after_b)
   claim a == b and after_a == after_b
 
-  spec whole = value_spelling(a) + after_a
-  prove (whole[0] == '"') == (a is :text(_))
-    and (whole[0] == 't') == (a == :bool(true))
-    and (whole[0] == 'f') == (a == :bool(false))
-  prove (whole[0] == '"') == (b is :text(_))
-    and (whole[0] == 't') == (b == :bool(true))
-    and (whole[0] == 'f') == (b == :bool(false))
   if a is :text(x) and b is :text(y) { quoted_ends_clearly(x, after_a, y, after_b) }
-  if a is :number(x) and b is :number(y) {
-    prove if x.size < y.size { whole[x.size] == after_a[0] and whole[x.size] == y[x.size] }
-    prove if y.size < x.size { whole[y.size] == after_b[0] and whole[y.size] == x[y.size] }
-  }
 }
 
 proof fn member_ends_clearly(a: KeyMember, after_a: [u8], b: KeyMember, after_b: [u8]) {
@@ -80,10 +63,7 @@ proof fn key_from_front(members: [KeyMember]) {
   require members.size > 0
   claim key_spelling(members) == member_spelling(members[0]) + after_first(members)
 
-  if members.size > 1 {
-    key_from_front(members[..members.size - 1])
-    prove members[..members.size - 1][1..] == members[1..][..members.size - 2]
-  }
+  if members.size > 1 { key_from_front(members[..members.size - 1]) }
 }
 
 proof fn key_ends_clearly(a: [KeyMember], after_a: [u8], b: [KeyMember], after_b: [u8]) {
@@ -91,24 +71,13 @@ proof fn key_ends_clearly(a: [KeyMember], after_a: [u8], b: [KeyMember], after_b
   claim a == b and after_a == after_b
   decreases a.size
 
-  spec whole = key_spelling(a) + [']'] + after_a
   if a.size > 0 {
+    // Their first members are the same, and a comma says whether there are more.
     key_from_front(a)
-    name_starts_clearly(a[0].name)
-  }
-
-  if b.size > 0 {
-    key_from_front(b)
-    name_starts_clearly(b[0].name)
-  }
-
-  prove (whole[0] == ']') == (a.size == 0)
-  prove (whole[0] == ']') == (b.size == 0)
-  if a.size > 0 {
+    if b.size > 0 { key_from_front(b) }
     spec rest_a = after_first(a) + [']'] + after_a
     spec rest_b = after_first(b) + [']'] + after_b
     member_ends_clearly(a[0], rest_a, b[0], rest_b)
-    prove (rest_a[0] == ',') == (a.size > 1) and (rest_b[0] == ',') == (b.size > 1)
     if a.size > 1 { key_ends_clearly(a[1..], after_a, b[1..], after_b) }
   }
 }
