@@ -17,6 +17,10 @@ pub type Value = object | keyed_list | whole(Text)
 
 // Returns what a field has to hold for this step to lead into it.
 pub fn Step.container(self) -> Value {
+  // The claims on tables and declarations call this, so it has its own.
+  claim (result == :object) == (self is :member(_))
+  claim (result == :keyed_list) == (self is :item(_))
+
   match self {
     :member(_) => :object
     :item(_) => :keyed_list

@@ -7,14 +7,14 @@ import ./fields { FieldPath, Step, Value }
 import ./keys { KeyedList, list_for }
 import ./spelling { name_spelling }
 
-// The library claims nothing of `normalize`, so a proof knows only that it's a function of its
-// text.
+// The library claims nothing of `normalize`, so a proof only knows that it was called on this text.
 pub spec fn normalized(source: [u8]) -> [u8] {
   opaque
 
   if source.size <= 1 << 48 and json.normalize(source) returns text { text.bytes } else { [] }
 }
 
+// The string, number or boolean at offset `at`, as it's spelled in a key.
 pub spec fn scalar_spelling(text: [u8], at: Int) -> [u8] {
   if json.text_at(text, at) is some(string) { return json.quoted(string) }
   if json.number_at(text, at) is some(number) { return normalized(number) }
@@ -32,12 +32,12 @@ pub spec fn key_at(text: [u8], at: Int, names: [Text]) -> [u8] {
     .join(",")
 }
 
+// Whether the library's claims tie this node, and all that's inside it, to its document's text.
 pub spec fn is_readable(node: json.Node) -> Bool {
   node.is_in_fully_parsed_doc() and not node.last_duplicate_wins()
 }
 
-// Which of the members or items of the value at offset `at` a step leads to. `path` is that
-// value's.
+// Which member or item a step leads to, in the value that has this path and offset.
 pub spec fn position_of(text: [u8], lists: [KeyedList], path: [Step], at: Int, step: Step) -> Int? {
   match step {
     :member(name) =>

@@ -13,7 +13,8 @@ pub data KeyMember { name: Text, value: KeyValue }
 
 pub type KeyValue = text(Text) | number(Numeral) | bool(Bool)
 
-// A number as `json.normalize` spells it. That function claims nothing, so this is tested.
+// A number as `json.normalize` spells it. That function claims nothing, so this is checked as the
+// program runs.
 pub type Numeral = Text where it.bytes.all(byte => byte is '0'..='9' | '-' | '+' | '.' | 'e')
 
 pub fn Key.of(members: [KeyMember]) -> Key {

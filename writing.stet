@@ -38,6 +38,7 @@ pub fn write_record(table: Table, owner: Str?) -> Text {
 }
 
 // `inside` has, for each position in the table, the positions of the fields directly inside it.
+// Only the claims read `owner`.
 type Layout { table: read Table, owner: Str?, inside: [List<Size>] }
   claim @inside.size == @table.fields.size and every at, entry in @table.fields.entry_list() {
     if entry.key.size > 0 {
