@@ -12,11 +12,14 @@
 5. Forcing takes only the fields that conflict. Those that we agree on stay shared.
 6. Submitting the same declaration twice leaves the record and its ownership unchanged.
 7. Every field has an owner, who also owns the objects and list items around it, so nothing that I own is lost when someone else lets go.
+8. Items with different keys are different items, however alike the keys look, and whoever owns an item owns all of its key.
+9. No two fields have the same path, so a saved ownership gives each field back to its own owners.
 
 ## Other rules
 - A writer that shares a field can't change it unforced, any more than a stranger can.
 - A field that was taken by force doesn't go back to its old owner or value when the new owner lets go.
 - An object or a keyed list stays, even when it's empty, for as long as someone owns it.
+- A string in a key is compared exactly, so case, spaces and Unicode's different forms of one letter all matter.
 - Writers' names are compared exactly, and are taken on trust.
 - If several `KeyedList`s match a list, the first decides its key. One with an empty `at` or `key` is the caller's bug, and panics.
 - A value that isn't a list is allowed where a keyed list could be, and is treated as it would be anywhere else.

@@ -58,13 +58,33 @@ Values are compared by meaning and stored in one spelling, so `1.0` agrees with 
 Time and memory grow with the total length of the record's paths, so limit the size of a declaration from someone you don't trust: a long name counts again for each field inside it. A submission takes about 1 ms on 1,000 fields, and 0.6 s on 400,000.
 
 ## What's proved
-These are proved of the fields, once a declaration has been read, for every call that returns (ownership.stet and proved.stet):
+These are proved of the calls above, for every call that returns. That none of them panics or runs forever isn't proved.
+
+**Submitting** (fieldowners.stet, ownership.stet and proved.stet)
 - Without force, no other writer loses a field or sees its value change.
-- A submission is refused as a conflict exactly when it's unforced and gives another writer's field a different value. The refusal lists those fields and other writers' fields inside them, and no others.
+- Given a writer's name and a declaration that can be read, a submission is refused exactly when it's unforced and gives another writer's field a different value.
+- The refusal lists those fields and other writers' fields inside them, once each and sorted, with their other owners. It lists no others.
 - An accepted declaration is all in the record, and its writer owns that and nothing else.
 - Even by force, other writers lose only the fields that get a different value, and what was inside those.
 - A field that's left out keeps its value while another writer owns it, unless something around it is replaced by force. With no other owner, it's removed.
-- Submitting an accepted declaration again succeeds, and leaves the fields, their order and their owners unchanged.
-- Every field has an owner, and its owners own everything around it. `restore` checks that of its input on every call.
+- Submitting an accepted declaration again succeeds, and `record()` and `ownership()` return what they did.
+- Every field has an owner, and its owners own everything around it.
 
-Reading JSON into fields is only tested, which includes matching items by key and deciding that two values are equal. So are writing out the record, the paths and the owners' names, the order of new fields, `owned_by`, and the rest of `restore`. Besides examples, the tests run generated submissions from three writers against a plain model (tests/model.tests).
+**What goes in** (json_text.stet, keys.stet and spelling.stet)
+- A declaration that's accepted has a field for each member and keyed item of its JSON text, with the value that the text has there, and no other fields.
+- A list is keyed by the first `KeyedList` that matches it.
+- Two items of a list are the same item exactly when every member of their keys is equal. Strings are compared exactly, and a string never equals a number or a boolean.
+
+**What comes out** (fields.stet, writing.stet and restoring.stet)
+- No two paths are spelled alike.
+- `ownership()` has a row for each field, with just its owners, and no other rows. Rows and owners are sorted.
+- `record()` is what a plain, slow writer makes of the fields: each one inside its parent, in the order that they're kept. `owned_by` is the same for one writer's fields.
+- `restore` returns the fields of the JSON that it's given, with the owners that it's given. It fails with `Mismatch` exactly when a field has no owner, a row has no field, or an owner has no name or doesn't own what's around its field or all of its item's key.
+
+**Where the proofs stop**
+- Two numbers, or two values that are owned whole, count as equal when `json.normalize` spells them alike. That this means the same value is only tested. That a number in a key has only digits, signs, a point and an "e" is checked on every call.
+- Which JSON is refused, and what the error says, is only tested. So are the path and problem in a `Mismatch`, and the wording of messages.
+- It's only tested that new fields go last while others keep their places, and that an item keeps its key through later submissions.
+- It's only tested that `record()` is valid JSON which reads back as the same fields. So the same goes for `restore` accepting what was saved, and for `owned_by` being safe to submit again.
+
+Besides examples, the tests run generated submissions from three writers against a plain model, with names and keys that are easily confused (tests/model.tests). They also try every short string of awkward characters as a key and as a name, and every ownership of a small record by two writers.
