@@ -79,7 +79,7 @@ These are proved of the calls above, for every call that returns. That none of t
 - No two paths are spelled alike.
 - `ownership()` has a row for each field, with just its owners, and no other rows. Rows and owners are sorted.
 - `record()` is what a plain, slow writer makes of the fields: each one inside its parent, in the order that they're kept. `owned_by` is the same for one writer's fields.
-- `restore` returns the fields of the JSON that it's given, with the owners that it's given. It fails with `Mismatch` exactly when a field has no owner, a row has no field, or an owner has no name or doesn't own what's around its field or all of its item's key.
+- `restore` returns the fields of the JSON that it's given, with the owners that it's given. If that JSON can be read, it fails with `Mismatch` exactly when a field has no owner, a row has no field, or an owner has no name or doesn't own what's around its field or all of its item's key.
 
 **Where the proofs stop**
 - Two numbers, or two values that are owned whole, count as equal when `json.normalize` spells them alike. That this means the same value is only tested. That a number in a key has only digits, signs, a point and an "e" is checked on every call.
