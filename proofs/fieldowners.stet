@@ -27,6 +27,9 @@ proof fn listing_is_within(config: SharedRecord, a: Ownership, b: Ownership) {
 proof fn only_one_order(a: [Text], b: [Text]) {
   require is_ascending(a), is_ascending(b), every owner: Text { a.has(owner) == b.has(owner) }
   claim a == b
+
+  // Without this, the search is slow.
+  same_members_sorted(a, b, (x, y) => x < y)
 }
 
 internal proof fn listed_alike(config: SharedRecord, same: SharedRecord, ownership: Ownership) {
