@@ -1,6 +1,6 @@
 // The fields that one writer submits.
 
-import ./fields { FieldPath, Step, Value }
+import ./fields { FieldPath, Step, Value, path_spelling }
 
 pub type Declaration { pub readonly values: Map<FieldPath, Value> }
   // Declaring a field declares everything around it.
@@ -34,4 +34,9 @@ pub fn Declaration.rules_out(self, path: [Step], value: Value) -> Bool {
   any depth in 1..path.size {
     @values.get(path[..depth]) is some(declared) and declared != path[depth].container()
   }
+}
+
+// The size of all its fields' paths together, as an ownership table spells them.
+pub spec fn Declaration.path_bytes(self) -> Int {
+  @values.keys().sum(path => path_spelling(path).size)
 }

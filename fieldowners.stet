@@ -55,6 +55,10 @@ UnnamedWriter is Shown {
 pub type Mismatch = restoring.Mismatch
 pub type MismatchProblem = restoring.Problem
 
+// Each field has its whole path, so a long name counts again for each field inside it, and 1 MB of
+// JSON can have 25 GB of paths. This is enough for 320,000 fields with paths of 100 bytes.
+pub const default_max_path_bytes = 32_000_000
+
 // Returns an empty record. A list takes its key from the first of `keyed_lists` that matches it. If
 // none does, it's owned whole.
 pub fn SharedRecord.new(take keyed_lists: List<KeyedList> = []) -> SharedRecord {
@@ -97,9 +101,15 @@ pub fn SharedRecord.restore(
 // lets go of any that it leaves out, and a field is removed when its last owner lets go.
 //
 // It fails with Conflicts if it would change another writer's field, unless `force` is set. Then
-// the other writers lose just those fields. It fails with json.Error if the declaration is invalid.
-pub fn SharedRecord.submit(self, writer: Str, declaration: Str, force: Bool = false) -> SharedRecord
-    fails Conflicts | UnnamedWriter | json.Error {
+// the other writers lose just those fields. It fails with json.Error if the declaration is invalid,
+// or if its fields' paths add up to more than `max_path_bytes`.
+pub fn SharedRecord.submit(
+  self,
+  writer: Str,
+  declaration: Str,
+  force: Bool = false,
+  max_path_bytes: Size = default_max_path_bytes,
+) -> SharedRecord fails Conflicts | UnnamedWriter | json.Error {
   // Without force, no other writer loses a field or sees its value change.
   claim if succeeds and not force { result.table.keeps_others_fields(@table, writer) }
   claim if succeeds { identical(result.keyed_lists, @keyed_lists) }
@@ -144,6 +154,11 @@ pub fn SharedRecord.submit(self, writer: Str, declaration: Str, force: Bool = fa
       and result.table.follows(writer, declared)
       and result.table.takes_only_overwritten(@table, writer, declared)
       and result.table.drops_only_abandoned(@table, writer, declared)
+  }
+
+  // However its names and keys are nested, what a writer comes to own is within the limit.
+  claim if succeeds and read_declaration(declaration, @keyed_lists) returns declared {
+    declared.path_bytes() <= max_path_bytes
   }
 
   // A declaration that's already in effect is accepted, and changes nothing.

@@ -25,11 +25,18 @@ pub fn resubmitting_changes_nothing(
   declaration: Str,
   force: Bool,
   force_again: Bool,
+  max_path_bytes: Size,
 ) -> ProofOnly<Bool> {
   claim result
 
-  once = config.submit(writer, declaration, force) catch _ { return proof_only(true) }
-  twice = once.submit(writer, declaration, force_again) catch _ { return proof_only(false) }
+  once = config.submit(writer, declaration, force, max_path_bytes) catch _ {
+    return proof_only(true)
+  }
+
+  twice = once.submit(writer, declaration, force_again, max_path_bytes) catch _ {
+    return proof_only(false)
+  }
+
   is_same_record = twice.record() == once.record()
   (before, after) = (once.ownership(), twice.ownership())
   proof listed_alike(once, twice, before)
