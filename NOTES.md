@@ -24,6 +24,7 @@
 - If several `KeyedList`s match a list, the first decides its key. One with an empty `at` or `key` is the caller's bug, and panics.
 - A value that isn't a list is allowed where a keyed list could be, and is treated as it would be anywhere else.
 - A declaration that repeats a member's name, or has half a surrogate pair, is refused.
+- `max_path_bytes` is for one declaration, so a record may have more. `restore` takes a record with any amount that its ownership lists, and fails with `json.Error` once it has read 32 MB more than that.
 - `restore` refuses a field that has no owner, but can't tell that a value was edited by hand. The edited value belongs to the field's owners.
 - To change which lists are keyed, submit each writer's `owned_by` to a new record, since `restore` refuses the old ownership.
 - The message of `Conflicts` has paths, with their items' keys, and owners, but no other values.

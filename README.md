@@ -38,7 +38,7 @@ demo/main.stet is a longer example.
 | Call | What it returns |
 |-|-|
 | `SharedRecord.new(keyed_lists)` | An empty record. To adopt an existing one, submit it under some writer's name. |
-| `submit(writer, declaration, force)` | The updated SharedRecord. The old one is left alone, so a dry run just drops the result. |
+| `submit(writer, declaration, force, max_path_bytes)` | The updated SharedRecord. The old one is left alone, so a dry run just drops the result. |
 | `record()` | The record, as JSON. |
 | `ownership()` | A Map from each field's path to its owners, which `json.encode` can save. |
 | `owned_by(writer)` | The part of the record that a writer owns, as JSON, to edit and submit again. |
@@ -55,7 +55,7 @@ A SharedRecord is a plain value, and the package does no I/O. If writers run at 
 
 Values are compared by meaning and stored in one spelling, so `1.0` agrees with `1` and comes back as `1`. No number is rounded. A declaration may be 100 levels deep.
 
-Time and memory grow with the total length of the record's paths, so limit the size of a declaration from someone you don't trust: a long name counts again for each field inside it. A submission takes about 1 ms on 1,000 fields, and 0.6 s on 400,000.
+Time and memory grow with the total length of the record's paths, in which a long name or key counts again for each field inside it. So a declaration is refused with `json.Error` if its paths add up to more than `max_path_bytes`, which is 32 MB by default. A submission takes about 1 ms on 1,000 fields, and 0.6 s on 400,000. Fields that are 100 levels deep take about 60 times as long, and 10 KB each. So if you don't trust your writers, also limit their number, and the size of their names and declarations.
 
 ## What's proved
 These are proved of the calls above, for every call that returns. That none of them panics or runs forever isn't proved.
@@ -72,6 +72,7 @@ These are proved of the calls above, for every call that returns. That none of t
 
 **What goes in** (json_text.stet, keys.stet and spelling.stet)
 - A declaration that's accepted has a field for each member and keyed item of its JSON text, with the value that the text has there, and no other fields.
+- Its paths add up to no more than `max_path_bytes`.
 - A list is keyed by the first `KeyedList` that matches it.
 - Two items of a list are the same item exactly when every member of their keys is equal. Strings are compared exactly, and a string never equals a number or a boolean.
 

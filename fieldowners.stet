@@ -17,7 +17,7 @@ import ./json_text { is_declared_by }
 import ./keys
 import ./ownership { Blocked, Field, Table, lists_owners }
 import ./reading { read_declaration }
-import ./restoring { fits, restore_table }
+import ./restoring { fits, read_record, restore_table }
 import ./writing { record_json, write_record }
 
 // A JSON object, and the owners of each of its fields.
@@ -77,17 +77,17 @@ pub fn SharedRecord.restore(
   take keyed_lists: List<KeyedList> = [],
 ) -> SharedRecord fails Mismatch | json.Error {
   claim if succeeds { result.keyed_lists == old keyed_lists }
-  claim (fails json.Error { .. }) == (read_declaration(record, old keyed_lists) fails)
+  claim (fails json.Error { .. }) == (read_record(record, ownership, old keyed_lists) fails)
 
   // The result has the record's fields and the owners that were given. That's refused only if no
   // sound table has both.
   claim if succeeds {
-    read_declaration(record, old keyed_lists) returns declared
+    read_record(record, ownership, old keyed_lists) returns declared
       and is_declared_by(declared, record, old keyed_lists)
       and fits(result.table, declared, ownership, old keyed_lists)
   }
 
-  claim if fails and read_declaration(record, old keyed_lists) returns declared {
+  claim if fails and read_record(record, ownership, old keyed_lists) returns declared {
     every table: Table { not fits(table, declared, ownership, old keyed_lists) }
   }
 
@@ -117,11 +117,12 @@ pub fn SharedRecord.submit(
   // A submission needs a writer's name, and a declaration that can be read.
   claim (fails UnnamedWriter {}) == writer.is_empty()
   claim if not writer.is_empty() {
-    (fails json.Error { .. }) == (read_declaration(declaration, @keyed_lists) fails)
+    (fails json.Error { .. }) == (read_declaration(declaration, @keyed_lists, max_path_bytes) fails)
   }
 
   // Given those, it's refused just when it's unforced and conflicts.
-  claim if not writer.is_empty() and read_declaration(declaration, @keyed_lists) returns declared {
+  claim if not writer.is_empty()
+      and read_declaration(declaration, @keyed_lists, max_path_bytes) returns declared {
     if not force and @table.has_conflict(writer, declared) {
       fails Conflicts { .. }
     } else {
@@ -131,7 +132,7 @@ pub fn SharedRecord.submit(
 
   // A refusal lists each field that's in the way, with its other owners, and nothing else.
   claim if fails Conflicts(refusal)
-      and read_declaration(declaration, @keyed_lists) returns declared {
+      and read_declaration(declaration, @keyed_lists, max_path_bytes) returns declared {
     (every path: FieldPath {
       if @table.is_in_the_way(path, writer, declared) {
         any conflict in refusal.fields { @reports(conflict, path, writer) }
@@ -146,29 +147,26 @@ pub fn SharedRecord.submit(
 
   claim if fails Conflicts(refusal) { is_ascending(refusal.fields.map(conflict => conflict.path)) }
 
-  // The writer gets what it declared, others lose only what that overwrites, and a field that's
-  // left out goes only with its last owner. ownership.stet defines these.
+  // The writer gets what it declared, which is within the limit. Others lose only what that
+  // overwrites, and a field that's left out goes only with its last owner (see ownership.stet).
   claim if succeeds {
-    read_declaration(declaration, @keyed_lists) returns declared
+    read_declaration(declaration, @keyed_lists, max_path_bytes) returns declared
       and is_declared_by(declared, declaration, @keyed_lists)
+      and declared.path_bytes() <= max_path_bytes
       and result.table.follows(writer, declared)
       and result.table.takes_only_overwritten(@table, writer, declared)
       and result.table.drops_only_abandoned(@table, writer, declared)
   }
 
-  // However its names and keys are nested, what a writer comes to own is within the limit.
-  claim if succeeds and read_declaration(declaration, @keyed_lists) returns declared {
-    declared.path_bytes() <= max_path_bytes
-  }
-
   // A declaration that's already in effect is accepted, and changes nothing.
-  claim if not writer.is_empty() and read_declaration(declaration, @keyed_lists) returns declared {
+  claim if not writer.is_empty()
+      and read_declaration(declaration, @keyed_lists, max_path_bytes) returns declared {
     if @table.follows(writer, declared) { succeeds and result.is_same_as(self) }
   }
 
   if writer.is_empty() { fail UnnamedWriter {} }
 
-  declared = read_declaration(declaration, @keyed_lists)
+  declared = read_declaration(declaration, @keyed_lists, max_path_bytes)
   table = @table.submit(writer, declared, force) catch Blocked(blocked) {
     fail @describe(blocked, writer)
   }

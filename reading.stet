@@ -5,14 +5,16 @@ part proofs/reading
 import json
 import json/grammar
 import ./declaration { Declaration }
-import ./fields { FieldPath, Step, Value }
+import ./fields { FieldPath, Step, Value, spell_path }
 import ./json_text {
   is_declared_by, is_readable, is_value_at, key_at, normalized, offset_of, position_of,
 }
 import ./keys { KeyedList, keyed_list_at, list_for, step_to }
 
-pub fn read_declaration(text: Str, keyed_lists: [KeyedList]) -> Declaration fails json.Error {
+pub fn read_declaration(text: Str, keyed_lists: [KeyedList], max_path_bytes: Size) -> Declaration
+    fails json.Error {
   claim if succeeds { is_declared_by(result, text, keyed_lists) }
+  claim if succeeds { result.path_bytes() <= max_path_bytes }
 
   // Unlike `parse`, this refuses what's over 100 levels deep.
   document = json.parse_with(text, json.Options {})
@@ -21,7 +23,7 @@ pub fn read_declaration(text: Str, keyed_lists: [KeyedList]) -> Declaration fail
   if json.has_lone_surrogate(text) { fail document.root().error("has half a surrogate pair") }
 
   proof mark_is_no_surrogate(text)
-  var reader = Reader { keyed_lists }
+  var reader = Reader { keyed_lists, max_path_bytes }
   reader.read_members(document.root())
   reader.declaration
 }
@@ -29,9 +31,14 @@ pub fn read_declaration(text: Str, keyed_lists: [KeyedList]) -> Declaration fail
 // `path` leads to the value that's being read.
 type Reader {
   keyed_lists: [KeyedList],
+  max_path_bytes: Size,
   declaration: Declaration = Declaration.new(),
+  path_bytes: Size = 0,
   path: FieldPath = [],
 }
+  // The limit holds as each field is read, so a declaration that's refused doesn't cost more
+  // either.
+  claim @path_bytes == @declaration.path_bytes() and @path_bytes <= @max_path_bytes
 
 fn Reader.read_members(edit self, object: json.Node) fails json.Error {
   spec is_on_track = (old self).is_entering(object)
@@ -119,6 +126,12 @@ fn Reader.declare(edit self, node: json.Node, take value: Value) fails json.Erro
     nothing_inside_undeclared(@declaration, @path)
   }
 
+  path_bytes = @path_bytes + spell_path(@path).size
+  if path_bytes > @max_path_bytes {
+    fail node.error("takes the fields' paths past max_path_bytes, which is {@max_path_bytes}")
+  }
+
   // The parser has refused repeated names, so only an item can be declared twice.
   if not @declaration.add(@path, value) { fail node.error("has the same key as an earlier item") }
+  @path_bytes = path_bytes
 }

@@ -28,20 +28,20 @@ pub fn restore_table(
   ownership: Map<Text, List<Text>>,
   keyed_lists: [KeyedList],
 ) -> Table fails Mismatch | json.Error {
-  claim (fails json.Error { .. }) == (read_declaration(record, keyed_lists) fails)
+  claim (fails json.Error { .. }) == (read_record(record, ownership, keyed_lists) fails)
   claim if succeeds {
-    read_declaration(record, keyed_lists) returns declared
+    read_record(record, ownership, keyed_lists) returns declared
       and fits(result, declared, ownership, keyed_lists)
   }
 
   // It isn't refused if there's any table that it could have come from.
-  claim if read_declaration(record, keyed_lists) returns declared {
+  claim if read_record(record, ownership, keyed_lists) returns declared {
     every table: Table {
       if fits(table, declared, ownership, keyed_lists) { succeeds }
     }
   }
 
-  declared = read_declaration(record, keyed_lists)
+  declared = read_record(record, ownership, keyed_lists)
   fields = with_owners(declared, ownership)
   prove every source: Table {
     if fits(source, declared, ownership, keyed_lists) { is_sound(fields) }
@@ -64,6 +64,19 @@ pub fn restore_table(
 
   check_keys(table, keyed_lists)
   table
+}
+
+// A record that fits has just the paths that its ownership lists, however many those are. Reading
+// some way past that lets a Mismatch say what's wrong with one that doesn't fit.
+const max_unlisted_path_bytes = 32_000_000
+
+pub fn read_record(
+  record: Str,
+  ownership: Map<Text, List<Text>>,
+  keyed_lists: [KeyedList],
+) -> Declaration fails json.Error {
+  listed = ownership.map((path, _) => path.size).sum()
+  read_declaration(record, keyed_lists, listed + max_unlisted_path_bytes)
 }
 
 // Gives each of a record's fields its owners.

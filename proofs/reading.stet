@@ -18,7 +18,9 @@ spec fn Reader.is_at(self, node: json.Node) -> Bool {
 spec fn Reader.is_entering(self, node: json.Node) -> Bool { @is_at(node) and @has_nothing_inside() }
 
 spec fn Reader.is_back_at(self, start: Reader) -> Bool {
-  @path == start.path and identical(@keyed_lists, start.keyed_lists)
+  @path == start.path
+    and identical(@keyed_lists, start.keyed_lists)
+    and @max_path_bytes == start.max_path_bytes
 }
 
 // Whether `rest` has an object's members after the first `count`.

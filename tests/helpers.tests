@@ -1,4 +1,5 @@
 import fieldowners { Conflicts, SharedRecord }
+import json
 
 // Lists a field's owners, as in "ann bot".
 pub fn owners(config: SharedRecord, path: Str) -> Text {
@@ -11,6 +12,12 @@ pub fn conflicts(config: SharedRecord, writer: Str, declaration: Str) -> Text {
     return refusal.fields.map(field => "{field.path}: {field.owners.join(" ")}").join("; ")
   }
 
+  ""
+}
+
+// Returns what the writer of an invalid declaration is told.
+pub fn complaint(config: SharedRecord, declaration: Str) -> Text {
+  _ = config.submit("ann", declaration) catch json.Error(error) { return error.public_message() }
   ""
 }
 

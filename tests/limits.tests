@@ -3,6 +3,7 @@
 
 import fieldowners { KeyedList, SharedRecord }
 import json
+import ./helpers { complaint }
 
 fn keyed_lists() -> List<KeyedList> { [KeyedList { at: ["pods"], key: ["id"] }] }
 
@@ -18,4 +19,41 @@ test "a long name or key can't be multiplied by the fields inside it" {
 
   expect SharedRecord.new(keyed_lists()).submit("ann", declaration) fails json.Error { .. }
   expect SharedRecord.restore(declaration, Map(), keyed_lists()) fails json.Error { .. }
+}
+
+test "the limit is on the bytes of all the paths, as `ownership` spells them" {
+  (declaration, paths) = each(
+    (`{"a":1,"bc":2}`, `a bc`),
+    (`{"a":{"é":[{"whole":1}]}}`, `a a."é"`),
+    (`{"pods":[{"id":"web"}]}`, `pods pods[id="web"] pods[id="web"].id`),
+  )
+
+  size = paths.replace(" ", "").size
+  empty = SharedRecord.new(keyed_lists())
+  force = each(false, true)
+  expect empty.submit("ann", declaration, force, size).ownership().keys().join(" ") == paths
+  expect empty.submit("ann", declaration, force, size - 1) fails json.Error { .. }
+}
+
+test "one writer's fields don't count against another's limit" {
+  config =
+    SharedRecord.new().submit("ann", `{"name":1}`).submit("bot", `{"b":2}`, max_path_bytes: 1)
+  expect config.record() == `{"name":1,"b":2}`
+}
+
+// Returns a declaration with this many fields inside a name of a million bytes.
+fn inside_long_name(count: Size) -> Text {
+  members = List.filled_by(count, name => "\"{name}\":1").join(",")
+  `{"` + "a".repeat(1_000_000) + `":{` + members + "}}"
+}
+
+test "by default the limit is 32 MB, and a refusal names it" {
+  expect SharedRecord.new().submit("ann", inside_long_name(30)) succeeds
+  expect complaint(SharedRecord.new(), inside_long_name(31))
+    .ends_with("takes the fields' paths past max_path_bytes, which is 32000000")
+}
+
+test "a record that was saved is restored, however far past the default limit" {
+  config = SharedRecord.new().submit("ann", inside_long_name(40), max_path_bytes: 50_000_000)
+  expect SharedRecord.restore(config.record(), config.ownership()).record() == inside_long_name(40)
 }
