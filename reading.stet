@@ -5,6 +5,7 @@ part proofs/reading
 import json
 import json/grammar
 import ./declaration { Declaration }
+import ./faults { fault_in }
 import ./fields { FieldPath, Step, Value, spell_path }
 import ./json_text {
   is_declared_by, is_readable, is_value_at, key_at, normalized, offset_of, position_of,
@@ -17,10 +18,11 @@ pub fn read_declaration(text: Str, keyed_lists: [KeyedList], max_path_bytes: Siz
   claim if succeeds { result.path_bytes() <= max_path_bytes }
 
   // Unlike `parse`, this refuses what's over 100 levels deep.
-  document = json.parse_with(text, json.Options {})
+  document = json.parse_with(text, json.Options {}) catch _ { fail fault_in(text) }
 
   // Half a pair is read as U+FFFD, so two different names could end up as one field.
-  if json.has_lone_surrogate(text) { fail document.root().error("has half a surrogate pair") }
+  if json.has_lone_surrogate(text) { fail fault_in(text) }
+  if document.root().value() is not :object(_) { fail document.root().error("must be an object") }
 
   proof mark_is_no_surrogate(text)
   var reader = Reader { keyed_lists, max_path_bytes }
