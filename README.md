@@ -67,6 +67,7 @@ These are proved of the calls above, for every call that returns. That none of t
 - An accepted declaration is all in the record, and its writer owns that and nothing else.
 - Even by force, other writers lose only the fields that get a different value, and what was inside those.
 - A field that's left out keeps its value while another writer owns it, unless something around it is replaced by force. With no other owner, it's removed.
+- The fields that stay keep their order, and new ones go after them.
 - Submitting an accepted declaration again succeeds, and `record()` and `ownership()` return what they did.
 - Every field has an owner, and its owners own everything around it.
 
@@ -85,7 +86,7 @@ These are proved of the calls above, for every call that returns. That none of t
 **Where the proofs stop**
 - Two numbers, or two values that are owned whole, count as equal when `json.normalize` spells them alike. That this means the same value is only tested. That a number in a key has only digits, signs, a point and an "e" is checked on every call.
 - Which JSON is refused, and what the error says, is only tested. So are the path and problem in a `Mismatch`, and the wording of messages.
-- It's only tested that new fields go last while others keep their places, and that an item keeps its key through later submissions.
+- It's only tested that a declaration's new fields are in the order of its text, and that an item keeps its key through later submissions.
 - It's only tested that `record()` is valid JSON which reads back as the same fields. So the same goes for `restore` accepting what was saved, and for `owned_by` being safe to submit again.
 
 Besides examples, the tests run generated submissions from three writers against a plain model, with names and keys that are easily confused (tests/model.tests). They also try every short string of awkward characters as a key and as a name, and every ownership of a small record by two writers.

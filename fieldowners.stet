@@ -148,7 +148,8 @@ pub fn SharedRecord.submit(
   claim if fails Conflicts(refusal) { is_ascending(refusal.fields.map(conflict => conflict.path)) }
 
   // The writer gets what it declared, which is within the limit. Others lose only what that
-  // overwrites, and a field that's left out goes only with its last owner (see ownership.stet).
+  // overwrites, a field that's left out goes only with its last owner, and new fields go last.
+  // ownership.stet defines these.
   claim if succeeds {
     read_declaration(declaration, @keyed_lists, max_path_bytes) returns declared
       and is_declared_by(declared, declaration, @keyed_lists)
@@ -156,6 +157,7 @@ pub fn SharedRecord.submit(
       and result.table.follows(writer, declared)
       and result.table.takes_only_overwritten(@table, writer, declared)
       and result.table.drops_only_abandoned(@table, writer, declared)
+      and result.table.keeps_order(@table, writer, declared)
   }
 
   // A declaration that's already in effect is accepted, and changes nothing.

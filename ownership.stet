@@ -72,6 +72,9 @@ pub fn Table.submit(self, writer: Str, declaration: Declaration, force: Bool) ->
   // A field that's left out stays as it is while another writer owns it, and otherwise goes.
   claim if succeeds { result.drops_only_abandoned(self, writer, declaration) }
 
+  // The fields that stay keep their order, and new ones follow in the order declared.
+  claim if succeeds { result.keeps_order(self, writer, declaration) }
+
   // A declaration that's already in effect is accepted, and changes nothing.
   claim if @follows(writer, declaration) { succeeds and result.is_same_as(self) }
 
@@ -109,10 +112,12 @@ fn Table.conflicts(self, writer: Str, declaration: Declaration) -> List<FieldPat
 fn Table.overridden(self, writer: Str, declaration: Declaration) -> Table {
   claim every path: FieldPath { @becomes(path, result.fields.get(path), writer, declaration) }
   claim if @follows(writer, declaration) { result.is_same_as(self) }
+  claim result.keeps_order(self, writer, declaration)
 
-  // The fields that stay keep their places, and the new ones follow.
   var fields = Map<FieldPath, Field>()
+  spec var done = 0
   for path, _ in @fields {
+    invariant done == @fields.size - _rest.size()
     invariant if @follows(writer, declaration) {
       fields.size + _rest.size() == @fields.size and every at in 0..fields.size {
         fields.key_at(at) == @fields.key_at(at)
@@ -128,9 +133,18 @@ fn Table.overridden(self, writer: Str, declaration: Declaration) -> Table {
       }
     }
 
+    invariant fields.keys()
+      == @fields.keys()[..done].filter(each => @is_kept(each, writer, declaration))
+
+    spec before = fields.keys()
     if @field_after(path, writer, declaration) is some(kept) { fields[path] = kept }
+    prove @fields.keys()[..done + 1] == @fields.keys()[..done] + [path]
+    prove fields.has(path) == @is_kept(path, writer, declaration)
+    prove fields.keys() == if fields.has(path) { before + [path] } else { before }
+    spec done += 1
   }
 
+  spec kept = fields.keys()
   for path, _ in declaration.values {
     invariant if @follows(writer, declaration) {
       fields.size == @fields.size and every at in 0..fields.size {
@@ -146,6 +160,10 @@ fn Table.overridden(self, writer: Str, declaration: Declaration) -> Table {
         not fields.has(each)
       }
     }
+
+    invariant fields.keys()
+      == kept + declaration.values.keys()[..declaration.values.size - _rest.size()]
+        .filter(each => not @fields.has(each))
 
     if not @fields.has(path) and @field_after(path, writer, declaration) is some(added) {
       fields[path] = added
@@ -281,6 +299,19 @@ pub spec fn Table.follows(self, writer: Str, declaration: Declaration) -> Bool {
     and every path, field in @fields {
       if field.owners.has(writer) { declaration.values.has(path) }
     }
+}
+
+// Whether a field of the record is still there once the declaration is accepted.
+pub spec fn Table.is_kept(self, path: [Step], writer: Str, declaration: Declaration) -> Bool {
+  declaration.values.has(path)
+    or (@has_other_owner(path, writer) and not @is_overwritten(path, declaration))
+}
+
+// Whether the fields that stayed are in their earlier order, followed by the new ones as declared.
+pub spec fn Table.keeps_order(self, earlier: Table, writer: Str, declaration: Declaration) -> Bool {
+  @fields.keys()
+    == earlier.fields.keys().filter(path => earlier.is_kept(path, writer, declaration))
+      + declaration.values.keys().filter(path => not earlier.fields.has(path))
 }
 
 // Whether both have the same fields in the same order, with the same values and owners.
