@@ -1,4 +1,5 @@
-// Two writers share a keyed list of 100,000 items, which makes 400,001 fields.
+// Two writers share a keyed list of 100,000 items, which makes 400,001 fields. Then they
+// share the same list as one value.
 
 import fieldowners { KeyedList, SharedRecord }
 
@@ -26,4 +27,8 @@ fn main() {
   forced = restored.submit("bot", pods(`"a":3`), force: true)
   check(forced.record() == pods(`"a":3`), "force takes one member of each item")
   check(forced.submit("bot", `{}`).submit("ann", `{}`).record() == `{}`, "nothing is left behind")
+
+  whole = SharedRecord.new().submit("ann", pods(`"z":1`)).submit("bot", pods(`"z":1.0`))
+  check(whole.record() == pods(`"z":1`), "a large value is kept whole")
+  check(whole.ownership()["pods"] == ["ann", "bot"], "writers who agree on a large value share it")
 }
