@@ -53,7 +53,7 @@ A SharedRecord is a plain value, and the package does no I/O. If writers run at 
 - **Each item of a keyed list,** such as `containers[name="web"]`, and each of its members. `KeyedList { at: ["containers", "ports"], key: ["port", "protocol"] }` keys the ports of every container by two members. In `at`, `"*"` stands for any one member. Each item has to be an object with a different key, made of strings, numbers or booleans. Items keep their places, and new ones go at the end, so don't key a list whose order matters.
 - **Any other list is one field,** and so is a null, which is an ordinary value and not a deletion.
 
-Values are compared by meaning and stored in one spelling, so `1.0` agrees with `1` and comes back as `1`. No number is rounded. A declaration may be 100 levels deep.
+Values are compared by meaning and stored in one spelling, so `1.0` agrees with `1` and comes back as `1`. No number is rounded, but an integer of over 21 digits comes back with an exponent, as in `1e+21`, which many readers round or refuse. So make such an id a string. A declaration may be 100 levels deep.
 
 Time and memory grow with the total length of the record's paths, in which a long name or key counts again for each field inside it. So a declaration is refused with `json.Error` if its paths add up to more than `max_path_bytes`, which is 32 MB by default. A submission takes about 1 ms on 1,000 fields, and 0.6 s on 400,000. Fields that are 100 levels deep take about 60 times as long, and 10 KB each. So if you don't trust your writers, also limit their number, and the size of their names and declarations.
 
@@ -68,7 +68,7 @@ These are proved of the calls above, for every call that returns. That none of t
 - Even by force, other writers lose only the fields that get a different value, and what was inside those.
 - A field that's left out keeps its value while another writer owns it, unless something around it is replaced by force. With no other owner, it's removed.
 - The fields that stay keep their order, and new ones go after them.
-- Submitting an accepted declaration again succeeds, and `record()` and `ownership()` return what they did.
+- Submitting an accepted declaration again, with the same limit, succeeds, and `record()` and `ownership()` return what they did.
 - Every field has an owner, and its owners own everything around it.
 
 **What goes in** (json_text.stet, keys.stet and spelling.stet)
@@ -85,7 +85,7 @@ These are proved of the calls above, for every call that returns. That none of t
 
 **Where the proofs stop**
 - Two numbers, or two values that are owned whole, count as equal when `json.normalize` spells them alike. That this means the same value is only tested. That a number in a key has only digits, signs, a point and an "e" is checked on every call.
-- Which JSON is refused, and what the error says, is only tested. So are the path and problem in a `Mismatch`, and the wording of messages.
+- Which JSON is refused, and what the error says, is only tested. That includes refusing two items with one key, and accepting a valid declaration that's within the limit. Also only tested are the defaults of `force` and `max_path_bytes`, the path and problem in a `Mismatch`, and the wording of messages.
 - It's only tested that a declaration's new fields are in the order of its text, and that an item keeps its key through later submissions.
 - It's only tested that `record()` is valid JSON which reads back as the same fields. So the same goes for `restore` accepting what was saved, and for `owned_by` being safe to submit again.
 

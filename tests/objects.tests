@@ -133,3 +133,14 @@ test "any JSON value agrees with what the record made of it" (sample: json.Sampl
   both = config.submit("bot", config.record())
   expect both.record() == config.record() and both.owned_by("bot") == config.record()
 }
+
+// Whether it should is an open question in NOTES.md.
+test "an integer of over 21 digits comes back with an exponent" {
+  (declared, stored) = each(
+    ("999999999999999999999", "999999999999999999999"),
+    ("1000000000000000000000", "1e+21"),
+    ("1000000000000000000001", "1.000000000000000000001e+21"),
+  )
+
+  expect SharedRecord.new().submit("ann", "\{\"a\":{declared}}").record() == "\{\"a\":{stored}}"
+}

@@ -115,6 +115,17 @@ test "a list can be keyed later, by submitting what each writer owns to a new re
   expect keyed.record() == declaration and keyed.ownership()["pods[id=2]"] == ["ann", "bot"]
 }
 
+test "what writers own may not fit a list that's keyed another way, or no longer keyed" {
+  by_image = SharedRecord.new([KeyedList { at: ["pods"], key: ["image"] }])
+  expect by_image.submit("bot", sample().owned_by("bot")) fails json.Error {
+    path: "pods[0].image",
+    ..,
+  }
+
+  unkeyed = SharedRecord.new().submit("ann", sample().owned_by("ann"))
+  expect conflicts(unkeyed, "bot", sample().owned_by("bot")) == "pods: ann"
+}
+
 test "a record of the greatest depth, with an item at the bottom, can be restored" {
   lists = [KeyedList { at: List.filled(98, Text("a")), key: ["id"] }]
   record = `{"a":`.repeat(98) + `[{"id":1}]` + "}".repeat(98)
