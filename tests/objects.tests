@@ -134,7 +134,6 @@ test "any JSON value agrees with what the record made of it" (sample: json.Sampl
   expect both.record() == config.record() and both.owned_by("bot") == config.record()
 }
 
-// Whether it should is an open question in NOTES.md.
 test "an integer of over 21 digits comes back with an exponent" {
   (declared, stored) = each(
     ("999999999999999999999", "999999999999999999999"),
