@@ -18,10 +18,11 @@ import ./keys
 import ./ownership { Blocked, Field, Table, lists_owners }
 import ./reading { read_declaration }
 import ./restoring { fits, read_record, restore_table }
+import ./rules { Rules }
 import ./writing { record_json, write_record }
 
 // A JSON object, and the owners of each of its fields.
-pub type SharedRecord { keyed_lists: List<KeyedList>, table: Table }
+pub type SharedRecord { rules: Rules, table: Table }
 
 // Marks a list whose items are owned one by one, as in
 // `KeyedList { at: ["containers", "ports"], key: ["port", "protocol"] }`. `at` has the names of the
@@ -62,9 +63,9 @@ pub const default_max_path_bytes = 32_000_000
 // Returns an empty record. A list takes its key from the first of `keyed_lists` that matches it. If
 // none does, it's owned whole.
 pub fn SharedRecord.new(take keyed_lists: List<KeyedList> = []) -> SharedRecord {
-  claim result.table.fields.is_empty() and result.keyed_lists == old keyed_lists
+  claim result.table.fields.is_empty() and result.rules == old Rules { keyed_lists }
 
-  SharedRecord { keyed_lists, table: Table.new() }
+  SharedRecord { rules: Rules { keyed_lists }, table: Table.new() }
 }
 
 // Carries on from what `record` and `ownership` returned, given the same keyed lists as before.
@@ -76,23 +77,26 @@ pub fn SharedRecord.restore(
   ownership: Ownership,
   take keyed_lists: List<KeyedList> = [],
 ) -> SharedRecord fails Mismatch | json.Error {
-  claim if succeeds { result.keyed_lists == old keyed_lists }
-  claim (fails json.Error { .. }) == (read_record(record, ownership, old keyed_lists) fails)
+  spec given = old Rules { keyed_lists }
+
+  claim if succeeds { result.rules == given }
+  claim (fails json.Error { .. }) == (read_record(record, ownership, given) fails)
 
   // The result has the record's fields and the owners that were given. That's refused only if no
   // sound table has both.
   claim if succeeds {
-    read_record(record, ownership, old keyed_lists) returns declared
-      and is_declared_by(declared, record, old keyed_lists)
-      and fits(result.table, declared, ownership, old keyed_lists)
+    read_record(record, ownership, given) returns declared
+      and is_declared_by(declared, record, given)
+      and fits(result.table, declared, ownership, given)
   }
 
-  claim if fails and read_record(record, ownership, old keyed_lists) returns declared {
-    every table: Table { not fits(table, declared, ownership, old keyed_lists) }
+  claim if fails and read_record(record, ownership, given) returns declared {
+    every table: Table { not fits(table, declared, ownership, given) }
   }
 
-  table = restore_table(record, ownership, keyed_lists)
-  SharedRecord { keyed_lists, table }
+  rules = Rules { keyed_lists }
+  table = restore_table(record, ownership, rules)
+  SharedRecord { rules, table }
 }
 
 // Returns the record and its ownership once `declaration` has replaced the writer's last one.
@@ -112,17 +116,17 @@ pub fn SharedRecord.submit(
 ) -> SharedRecord fails Conflicts | UnnamedWriter | json.Error {
   // Without force, no other writer loses a field or sees its value change.
   claim if succeeds and not force { result.table.keeps_others_fields(@table, writer) }
-  claim if succeeds { identical(result.keyed_lists, @keyed_lists) }
+  claim if succeeds { identical(result.rules, @rules) }
 
   // A submission needs a writer's name, and a declaration that can be read.
   claim (fails UnnamedWriter {}) == writer.is_empty()
   claim if not writer.is_empty() {
-    (fails json.Error { .. }) == (read_declaration(declaration, @keyed_lists, max_path_bytes) fails)
+    (fails json.Error { .. }) == (read_declaration(declaration, @rules, max_path_bytes) fails)
   }
 
   // Given those, it's refused just when it's unforced and conflicts.
   claim if not writer.is_empty()
-      and read_declaration(declaration, @keyed_lists, max_path_bytes) returns declared {
+      and read_declaration(declaration, @rules, max_path_bytes) returns declared {
     if not force and @table.has_conflict(writer, declared) {
       fails Conflicts { .. }
     } else {
@@ -132,7 +136,7 @@ pub fn SharedRecord.submit(
 
   // A refusal lists each field that's in the way, with its other owners, and nothing else.
   claim if fails Conflicts(refusal)
-      and read_declaration(declaration, @keyed_lists, max_path_bytes) returns declared {
+      and read_declaration(declaration, @rules, max_path_bytes) returns declared {
     (every path: FieldPath {
       if @table.is_in_the_way(path, writer, declared) {
         any conflict in refusal.fields { @reports(conflict, path, writer) }
@@ -151,8 +155,8 @@ pub fn SharedRecord.submit(
   // overwrites, a field that's left out goes only with its last owner, and new fields go last.
   // ownership.stet defines these.
   claim if succeeds {
-    read_declaration(declaration, @keyed_lists, max_path_bytes) returns declared
-      and is_declared_by(declared, declaration, @keyed_lists)
+    read_declaration(declaration, @rules, max_path_bytes) returns declared
+      and is_declared_by(declared, declaration, @rules)
       and declared.path_bytes() <= max_path_bytes
       and result.table.follows(writer, declared)
       and result.table.takes_only_overwritten(@table, writer, declared)
@@ -162,18 +166,18 @@ pub fn SharedRecord.submit(
 
   // A declaration that's already in effect is accepted, and changes nothing.
   claim if not writer.is_empty()
-      and read_declaration(declaration, @keyed_lists, max_path_bytes) returns declared {
+      and read_declaration(declaration, @rules, max_path_bytes) returns declared {
     if @table.follows(writer, declared) { succeeds and result.is_same_as(self) }
   }
 
   if writer.is_empty() { fail UnnamedWriter {} }
 
-  declared = read_declaration(declaration, @keyed_lists, max_path_bytes)
+  declared = read_declaration(declaration, @rules, max_path_bytes)
   table = @table.submit(writer, declared, force) catch Blocked(blocked) {
     fail @describe(blocked, writer)
   }
 
-  SharedRecord { keyed_lists: copy @keyed_lists, table }
+  SharedRecord { rules: copy @rules, table }
 }
 
 fn SharedRecord.describe(self, blocked: Blocked, writer: Str) -> Conflicts {
@@ -248,7 +252,7 @@ fn row_of(path: FieldPath, field: Field) -> (Text, List<Text>) {
 // The claims are written in terms of these definitions.
 
 internal spec fn SharedRecord.is_same_as(self, other: SharedRecord) -> Bool {
-  @keyed_lists == other.keyed_lists and @table.is_same_as(other.table)
+  @rules == other.rules and @table.is_same_as(other.table)
 }
 
 // Whether these are sorted, with none repeated.

@@ -4,7 +4,8 @@
 import json
 import ./declaration { Declaration }
 import ./fields { FieldPath, Step, Value }
-import ./keys { KeyedList, list_for }
+import ./keys { list_for }
+import ./rules { Rules }
 import ./spelling { name_spelling }
 
 // The library claims nothing of `normalize`, so a proof only knows that it was called on this text.
@@ -38,22 +39,22 @@ pub spec fn is_readable(node: json.Node) -> Bool {
 }
 
 // Which member or item a step leads to, in the value that has this path and offset.
-pub spec fn position_of(text: [u8], lists: [KeyedList], path: [Step], at: Int, step: Step) -> Int? {
+pub spec fn position_of(text: [u8], rules: Rules, path: [Step], at: Int, step: Step) -> Int? {
   match step {
     :member(name) =>
       json.name_offsets(text, at).find_where(each => json.text_at(text, each) == some(name.bytes))
     :item(key) => {
-      list = try list_for(lists, path)
+      list = try list_for(rules.keyed_lists, path)
       json.item_offsets(text, at).find_where(each => key_at(text, each, list.key) == key.text)
     }
   }
 }
 
 // The offset of the value that a path leads to.
-pub spec fn offset_of(text: [u8], lists: [KeyedList], path: [Step]) -> Int? {
+pub spec fn offset_of(text: [u8], rules: Rules, path: [Step]) -> Int? {
   last = path.last() else return json.top_value_offset(text)
-  outer = try offset_of(text, lists, path[..path.size - 1])
-  position = try position_of(text, lists, path[..path.size - 1], outer, last)
+  outer = try offset_of(text, rules, path[..path.size - 1])
+  position = try position_of(text, rules, path[..path.size - 1], outer, last)
   match last {
     :member(_) => json.value_offset_of(text, json.name_offsets(text, outer)[position])
     :item(_) => json.item_offsets(text, outer)[position]
@@ -61,18 +62,21 @@ pub spec fn offset_of(text: [u8], lists: [KeyedList], path: [Step]) -> Int? {
 }
 
 // Whether `value` is what the text has at this path, or is none if the text has nothing there.
-pub spec fn is_value_at(text: [u8], lists: [KeyedList], path: [Step], value: Value?) -> Bool {
-  at = offset_of(text, lists, path) else return value is none
+pub spec fn is_value_at(text: [u8], rules: Rules, path: [Step], value: Value?) -> Bool {
+  at = offset_of(text, rules, path) else return value is none
   if json.is_object_at(text, at) { return value == :object }
-  if json.is_list_at(text, at) and list_for(lists, path) is not none { return value == :keyed_list }
+  if json.is_list_at(text, at) and list_for(rules.keyed_lists, path) is not none {
+    return value == :keyed_list
+  }
+
   value is some(:whole(whole)) and whole == normalized(json.compact_text_at(text, at))
 }
 
 // Whether the declaration has every field of the text, with its value, and no others.
-pub spec fn is_declared_by(declaration: Declaration, text: [u8], lists: [KeyedList]) -> Bool {
+pub spec fn is_declared_by(declaration: Declaration, text: [u8], rules: Rules) -> Bool {
   not declaration.values.has(FieldPath()) and every path: FieldPath {
     if path.size > 0 {
-      is_value_at(json.without_bom(text), lists, path, declaration.values.get(path))
+      is_value_at(json.without_bom(text), rules, path, declaration.values.get(path))
     }
   }
 }

@@ -5,37 +5,17 @@ part proofs/keys
 import json
 import ./fields { Step }
 import ./json_text { is_readable, key_at, scalar_spelling }
+import ./places { Place, is_at, leads_to, member_names }
 import ./spelling { Key, KeyMember, KeyValue, keys_are_spelled_apart }
 
-// `at` names only members, so it passes through the items along the way.
-pub data KeyedList { at: List<Text>, key: List<Text> }
-  where not at.is_empty() and not key.is_empty()
+pub data KeyedList { at: Place, key: List<Text> } where not at.is_empty() and not key.is_empty()
 
 // Returns the first of `lists` that's at this path.
 pub fn keyed_list_at(lists: [KeyedList], path: [Step]) -> read KeyedList? {
   from lists
   claim result == list_for(lists, path)
 
-  lists.first_where(list => is_at(list, path))
-}
-
-fn is_at(list: KeyedList, path: [Step]) -> Bool {
-  claim result == leads_to(list, member_names(path))
-
-  var matched = 0
-  for depth, step in path {
-    invariant matched == member_names(path[..depth]).size and matched <= list.at.size
-    invariant every at in 0..matched {
-      list.at[at] == "*" or list.at[at] == member_names(path[..depth])[at]
-    }
-
-    :member(name) = step else continue
-    wanted = list.at.get(matched) else return false
-    if wanted != "*" and wanted != name { return false }
-    matched += 1
-  }
-
-  matched == list.at.size
+  lists.first_where(list => is_at(list.at, path))
 }
 
 // Returns the step to an item. Two items get the same step just when their keys' values are equal.
@@ -105,18 +85,7 @@ pub proof fn keys_tell_items_apart(list: KeyedList, a: json.Node, b: json.Node) 
 
 // The claims are written in terms of these definitions.
 
-pub spec fn member_names(path: [Step]) -> [Text] {
-  last = path.last() else return []
-  earlier = member_names(path[..path.size - 1])
-  if last is :member(name) { earlier + [name] } else { earlier }
-}
-
-pub spec fn leads_to(list: KeyedList, names: [Text]) -> Bool {
-  list.at.size == names.size
-    and every at, wanted in list.at { wanted == "*" or wanted == names[at] }
-}
-
 // The first of `lists` that leads to this path, whichever items the path goes through.
 pub spec fn list_for(lists: [KeyedList], path: [Step]) -> KeyedList? {
-  lists.first_where(list => leads_to(list, member_names(path)))
+  lists.first_where(list => leads_to(list.at, member_names(path)))
 }

@@ -11,10 +11,11 @@ import ./json_text {
   is_declared_by, is_readable, is_value_at, key_at, normalized, offset_of, position_of,
 }
 import ./keys { KeyedList, keyed_list_at, list_for, step_to }
+import ./rules { Rules }
 
-pub fn read_declaration(text: Str, keyed_lists: [KeyedList], max_path_bytes: Size) -> Declaration
+pub fn read_declaration(text: Str, rules: Rules, max_path_bytes: Size) -> Declaration
     fails json.Error {
-  claim if succeeds { is_declared_by(result, text, keyed_lists) }
+  claim if succeeds { is_declared_by(result, text, rules) }
   claim if succeeds { result.path_bytes() <= max_path_bytes }
 
   // Unlike `parse`, this refuses what's over 100 levels deep.
@@ -25,14 +26,14 @@ pub fn read_declaration(text: Str, keyed_lists: [KeyedList], max_path_bytes: Siz
   if document.root().value() is not :object(_) { fail document.root().error("must be an object") }
 
   proof mark_is_no_surrogate(text)
-  var reader = Reader { keyed_lists, max_path_bytes }
+  var reader = Reader { rules, max_path_bytes }
   reader.read_members(document.root())
   reader.declaration
 }
 
 // `path` leads to the value that's being read.
 type Reader {
-  keyed_lists: [KeyedList],
+  rules: read Rules,
   max_path_bytes: Size,
   declaration: Declaration = Declaration.new(),
   path_bytes: Size = 0,
@@ -66,7 +67,8 @@ fn Reader.read_members(edit self, object: json.Node) fails json.Error {
 }
 
 fn Reader.read_items(edit self, list: json.Node, keyed: KeyedList) fails json.Error {
-  spec is_on_track = (old self).is_entering(list) and list_for(old @keyed_lists, old @path) == keyed
+  spec is_on_track =
+    (old self).is_entering(list) and list_for(old @rules.keyed_lists, old @path) == keyed
 
   claim if succeeds { @is_back_at(old self) }
   claim if succeeds and is_on_track { @has_read_inside(list, old @declaration) }
@@ -94,7 +96,7 @@ fn Reader.read_field(edit self, node: json.Node) fails json.Error {
   if node.value() is :object(_) {
     @declare(node, :object)
     @read_members(node)
-  } else if node.value() is :list(_) and keyed_list_at(@keyed_lists, @path) is some(keyed) {
+  } else if node.value() is :list(_) and keyed_list_at(@rules.keyed_lists, @path) is some(keyed) {
     @declare(node, :keyed_list)
     @read_items(node, keyed)
   } else {

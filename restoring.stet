@@ -5,9 +5,10 @@ part proofs/restoring
 import json
 import ./declaration { Declaration }
 import ./fields { FieldPath, Step, path_spelling, spell_path }
-import ./keys { KeyedList, keyed_list_at, list_for }
+import ./keys { keyed_list_at, list_for }
 import ./ownership { Field, Table, Unsound, is_sound, lists_owners }
 import ./reading { read_declaration }
+import ./rules { Rules }
 
 pub data Mismatch { path: Text, problem: Problem }
 
@@ -23,28 +24,25 @@ pub Mismatch is Shown {
   fn text(self) -> Text { "{@path} {@problem.description}" }
 }
 
-pub fn restore_table(
-  record: Str,
-  ownership: Map<Text, List<Text>>,
-  keyed_lists: [KeyedList],
-) -> Table fails Mismatch | json.Error {
-  claim (fails json.Error { .. }) == (read_record(record, ownership, keyed_lists) fails)
+pub fn restore_table(record: Str, ownership: Map<Text, List<Text>>, rules: Rules) -> Table
+    fails Mismatch | json.Error {
+  claim (fails json.Error { .. }) == (read_record(record, ownership, rules) fails)
   claim if succeeds {
-    read_record(record, ownership, keyed_lists) returns declared
-      and fits(result, declared, ownership, keyed_lists)
+    read_record(record, ownership, rules) returns declared
+      and fits(result, declared, ownership, rules)
   }
 
   // It isn't refused if there's any table that it could have come from.
-  claim if read_record(record, ownership, keyed_lists) returns declared {
+  claim if read_record(record, ownership, rules) returns declared {
     every table: Table {
-      if fits(table, declared, ownership, keyed_lists) { succeeds }
+      if fits(table, declared, ownership, rules) { succeeds }
     }
   }
 
-  declared = read_record(record, ownership, keyed_lists)
+  declared = read_record(record, ownership, rules)
   fields = with_owners(declared, ownership)
   prove every source: Table {
-    if fits(source, declared, ownership, keyed_lists) { is_sound(fields) }
+    if fits(source, declared, ownership, rules) { is_sound(fields) }
   } by {
     sound_if_paired(source, fields, declared, ownership)
   }
@@ -57,12 +55,12 @@ pub fn restore_table(
   }
 
   prove every source: Table {
-    if fits(source, declared, ownership, keyed_lists) { owners_own_keys(table, keyed_lists) }
+    if fits(source, declared, ownership, rules) { owners_own_keys(table, rules) }
   } by {
-    keys_owned_if_paired(source, table, declared, ownership, keyed_lists)
+    keys_owned_if_paired(source, table, declared, ownership, rules)
   }
 
-  check_keys(table, keyed_lists)
+  check_keys(table, rules)
   table
 }
 
@@ -70,13 +68,10 @@ pub fn restore_table(
 // some way past that lets a Mismatch say what's wrong with one that doesn't fit.
 const max_unlisted_path_bytes = 32_000_000
 
-pub fn read_record(
-  record: Str,
-  ownership: Map<Text, List<Text>>,
-  keyed_lists: [KeyedList],
-) -> Declaration fails json.Error {
+pub fn read_record(record: Str, ownership: Map<Text, List<Text>>, rules: Rules) -> Declaration
+    fails json.Error {
   listed = ownership.map((path, _) => path.size).sum()
-  read_declaration(record, keyed_lists, listed + max_unlisted_path_bytes)
+  read_declaration(record, rules, listed + max_unlisted_path_bytes)
 }
 
 // Gives each of a record's fields its owners.
@@ -118,12 +113,12 @@ fn with_owners(record: Declaration, ownership: Map<Text, List<Text>>) -> Map<Fie
 }
 
 // If an item's owner didn't own its key, the key could be removed and the item left behind.
-fn check_keys(table: Table, keyed_lists: [KeyedList]) fails Mismatch {
-  claim succeeds == owners_own_keys(table, keyed_lists)
+fn check_keys(table: Table, rules: Rules) fails Mismatch {
+  claim succeeds == owners_own_keys(table, rules)
 
   for path, item in table.fields {
     if path.last() is not some(:item(_)) { continue }
-    list = keyed_list_at(keyed_lists, path) else panic("an item isn't in a keyed list")
+    list = keyed_list_at(rules.keyed_lists, path) else panic("an item isn't in a keyed list")
     for name in list.key {
       key = table.fields[copy path + [Step.member(name)]]
       if not key.owners.has_all(item.owners) { fail mismatch(path, :key_not_owned) }
@@ -143,9 +138,9 @@ pub spec fn fits(
   table: Table,
   record: Declaration,
   ownership: Map<Text, List<Text>>,
-  keyed_lists: [KeyedList],
+  rules: Rules,
 ) -> Bool {
-  is_pairing(table.fields, record, ownership) and owners_own_keys(table, keyed_lists)
+  is_pairing(table.fields, record, ownership) and owners_own_keys(table, rules)
 }
 
 pub spec fn is_pairing(
@@ -158,9 +153,9 @@ pub spec fn is_pairing(
     and every _, field in fields { not field.owners.has("") }
 }
 
-pub spec fn owners_own_keys(table: Table, keyed_lists: [KeyedList]) -> Bool {
+pub spec fn owners_own_keys(table: Table, rules: Rules) -> Bool {
   every path, item in table.fields {
-    if path.last() is some(:item(_)) and list_for(keyed_lists, path) is some(list) {
+    if path.last() is some(:item(_)) and list_for(rules.keyed_lists, path) is some(list) {
       every name in list.key {
         every owner in item.owners {
           table.fields.get(path + [Step.member(name)]) is some(key) and key.owners.has(owner)

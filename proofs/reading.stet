@@ -12,15 +12,13 @@ spec fn is_within(inner: [Step], outer: [Step]) -> Bool {
 }
 
 spec fn Reader.is_at(self, node: json.Node) -> Bool {
-  is_whole_text(node) and offset_of(node.document_text(), @keyed_lists, @path) == node.offset()
+  is_whole_text(node) and offset_of(node.document_text(), @rules, @path) == node.offset()
 }
 
 spec fn Reader.is_entering(self, node: json.Node) -> Bool { @is_at(node) and @has_nothing_inside() }
 
 spec fn Reader.is_back_at(self, start: Reader) -> Bool {
-  @path == start.path
-    and identical(@keyed_lists, start.keyed_lists)
-    and @max_path_bytes == start.max_path_bytes
+  @path == start.path and identical(@rules, start.rules) and @max_path_bytes == start.max_path_bytes
 }
 
 // Whether `rest` has an object's members after the first `count`.
@@ -54,9 +52,9 @@ spec fn Reader.has_read(self, node: json.Node, count: Int, before: Declaration) 
   text = node.document_text()
   every path: FieldPath {
     if is_within(path, @path) and path.size > @path.size {
-      if position_of(text, @keyed_lists, @path, node.offset(), path[@path.size]) is some(position)
+      if position_of(text, @rules, @path, node.offset(), path[@path.size]) is some(position)
           and position < count {
-        is_value_at(text, @keyed_lists, path, @declaration.values.get(path))
+        is_value_at(text, @rules, path, @declaration.values.get(path))
       } else {
         not @declaration.values.has(path)
       }
@@ -70,7 +68,7 @@ spec fn Reader.has_read(self, node: json.Node, count: Int, before: Declaration) 
 spec fn Reader.has_read_inside(self, node: json.Node, before: Declaration) -> Bool {
   every path: FieldPath {
     if is_within(path, @path) and path.size > @path.size {
-      is_value_at(node.document_text(), @keyed_lists, path, @declaration.values.get(path))
+      is_value_at(node.document_text(), @rules, path, @declaration.values.get(path))
     } else {
       @declaration.values.get(path) == before.values.get(path)
     }
@@ -81,7 +79,7 @@ spec fn Reader.has_read_inside(self, node: json.Node, before: Declaration) -> Bo
 spec fn Reader.has_read_all(self, node: json.Node, before: Declaration) -> Bool {
   every path: FieldPath {
     if is_within(path, @path) {
-      is_value_at(node.document_text(), @keyed_lists, path, @declaration.values.get(path))
+      is_value_at(node.document_text(), @rules, path, @declaration.values.get(path))
     } else {
       @declaration.values.get(path) == before.values.get(path)
     }
@@ -91,7 +89,7 @@ spec fn Reader.has_read_all(self, node: json.Node, before: Declaration) -> Bool 
 proof fn read_to_the_end(reader: Reader, node: json.Node, count: Int, before: Declaration) {
   require reader.is_at(node), reader.has_read(node, count, before)
   require every step: Step {
-    if position_of(node.document_text(), reader.keyed_lists, reader.path, node.offset(), step)
+    if position_of(node.document_text(), reader.rules, reader.path, node.offset(), step)
         is some(position) {
       position < count
     }
@@ -104,14 +102,9 @@ proof fn read_to_the_end(reader: Reader, node: json.Node, count: Int, before: De
   prove every path: FieldPath {
     if is_within(path, reader.path)
         and path.size > reader.path.size
-        and position_of(
-          text,
-          reader.keyed_lists,
-          reader.path,
-          node.offset(),
-          path[reader.path.size],
-        ) is none {
-      offset_of(text, reader.keyed_lists, path) is none
+        and position_of(text, reader.rules, reader.path, node.offset(), path[reader.path.size])
+          is none {
+      offset_of(text, reader.rules, path) is none
     }
   }
 }
@@ -121,7 +114,7 @@ proof fn nothing_to_read(reader: Reader, node: json.Node) {
   claim if reader.is_entering(node)
       and not json.is_object_at(node.document_text(), node.offset())
       and (not json.is_list_at(node.document_text(), node.offset())
-        or list_for(reader.keyed_lists, reader.path) is none) {
+        or list_for(reader.rules.keyed_lists, reader.path) is none) {
     reader.has_read_inside(node, reader.declaration)
   } by {
     read_to_the_end(reader, node, 0, reader.declaration)

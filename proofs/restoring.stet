@@ -30,10 +30,10 @@ proof fn keys_owned_if_paired(
   other: Table,
   record: Declaration,
   ownership: Map<Text, List<Text>>,
-  keyed_lists: [KeyedList],
+  rules: Rules,
 ) {
-  require fits(table, record, ownership, keyed_lists), is_pairing(other.fields, record, ownership)
-  claim owners_own_keys(other, keyed_lists)
+  require fits(table, record, ownership, rules), is_pairing(other.fields, record, ownership)
+  claim owners_own_keys(other, rules)
 
   only_one_pairing(table, other.fields, record, ownership)
 }
