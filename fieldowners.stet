@@ -16,6 +16,7 @@ import ./fields { FieldPath, path_spelling, spell_path }
 import ./json_text { is_declared_by }
 import ./keys
 import ./ownership { Blocked, Field, Table, lists_owners }
+import ./places
 import ./reading { read_declaration }
 import ./restoring { fits, read_record, restore_table }
 import ./rules { Rules }
@@ -24,9 +25,13 @@ import ./writing { record_json, write_record }
 // A JSON object, and the owners of each of its fields.
 pub type SharedRecord { rules: Rules, table: Table }
 
+// Where a rule applies, as in ["containers", "ports"]. It has the names of the members that lead
+// there, where "*" stands for any one, and passes through keyed items. It can't be empty.
+pub type Place = places.Place
+
 // Marks a list whose items are owned one by one, as in
-// `KeyedList { at: ["containers", "ports"], key: ["port", "protocol"] }`. `at` has the names of the
-// members that lead to it, where "*" stands for any one, and `key` has those that identify an item.
+// `KeyedList { at: ["containers", "ports"], key: ["port", "protocol"] }`. `at` is its Place, and
+// `key` has the names of the members that identify an item.
 pub type KeyedList = keys.KeyedList
 
 // Maps each field's path, such as containers[name="web"].image, to its owners' names, sorted.
@@ -61,14 +66,18 @@ pub type MismatchProblem = restoring.Problem
 pub const default_max_path_bytes = 32_000_000
 
 // Returns an empty record. A list takes its key from the first of `keyed_lists` that matches it. If
-// none does, it's owned whole.
-pub fn SharedRecord.new(take keyed_lists: List<KeyedList> = []) -> SharedRecord {
-  claim result.table.fields.is_empty() and result.rules == old Rules { keyed_lists }
+// none does, it's a set if it's at one of `sets`, and is otherwise owned whole. A set's entries are
+// strings, numbers or booleans, which are owned one by one.
+pub fn SharedRecord.new(
+  take keyed_lists: List<KeyedList> = [],
+  take sets: List<Place> = [],
+) -> SharedRecord {
+  claim result.table.fields.is_empty() and result.rules == old Rules { keyed_lists, sets }
 
-  SharedRecord { rules: Rules { keyed_lists }, table: Table.new() }
+  SharedRecord { rules: Rules { keyed_lists, sets }, table: Table.new() }
 }
 
-// Carries on from what `record` and `ownership` returned, given the same keyed lists as before.
+// Carries on from what `record` and `ownership` returned, given the same rules as before.
 //
 // It fails with Mismatch unless submissions could have led to this ownership of this record. To
 // adopt a record that has no owners yet, submit it to a new one under some writer's name.
@@ -76,8 +85,9 @@ pub fn SharedRecord.restore(
   record: Str,
   ownership: Ownership,
   take keyed_lists: List<KeyedList> = [],
+  take sets: List<Place> = [],
 ) -> SharedRecord fails Mismatch | json.Error {
-  spec given = old Rules { keyed_lists }
+  spec given = old Rules { keyed_lists, sets }
 
   claim if succeeds { result.rules == given }
   claim (fails json.Error { .. }) == (read_record(record, ownership, given) fails)
@@ -94,7 +104,7 @@ pub fn SharedRecord.restore(
     every table: Table { not fits(table, declared, ownership, given) }
   }
 
-  rules = Rules { keyed_lists }
+  rules = Rules { keyed_lists, sets }
   table = restore_table(record, ownership, rules)
   SharedRecord { rules, table }
 }
@@ -218,8 +228,8 @@ pub fn SharedRecord.owned_by(self, writer: Str) -> Text {
   write_record(@table, writer)
 }
 
-// Returns the owners of every field, sorted by path. An object, a keyed list or an item is a field
-// too, which is shared by everyone who declares it.
+// Returns the owners of every field, sorted by path. An object, a keyed list, an item or a set is a
+// field too, which is shared by everyone who declares it.
 pub fn SharedRecord.ownership(self) -> Ownership {
   claim lists_owners(result, @table.fields)
   claim is_ascending(result.keys()) and every _, owners in result { is_ascending(owners) }

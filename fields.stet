@@ -1,29 +1,33 @@
 // How a field is named, and what it can hold. A record is taken apart into one field for each
-// member and each item of a keyed list, at any depth.
+// member, each item of a keyed list and each entry of a set, at any depth.
 
 part proofs/fields
 
-import ./spelling { Key, KeyMember, name_spelling, spell_name }
+import ./spelling {
+  Key, KeyMember, KeyValue, name_spelling, spell_name, spell_value, value_spelling,
+}
 
-pub type Step = member(Text) | item(Key)
+pub type Step = member(Text) | item(Key) | entry(KeyValue)
 
 // The steps from the top of the record down to a field.
 pub type FieldPath = List<Step>
 
-// An object and a keyed list are fields too, but their contents are fields of their own. So two
-// writers agree on an object whatever each puts in it. Anything else is owned whole, and is kept as
-// normalized JSON, so that two values are equal exactly when their texts are.
-pub type Value = object | keyed_list | whole(Text)
+// An object, a keyed list and a set are fields too, but their contents are fields of their own. So
+// two writers agree on an object whatever each puts in it. Anything else is owned whole, and is
+// kept as normalized JSON, so that two values are equal exactly when their texts are.
+pub type Value = object | keyed_list | set | whole(Text)
 
 // Returns what a field has to hold for this step to lead into it.
 pub fn Step.container(self) -> Value {
   // The claims on tables and declarations call this, so it has its own.
   claim (result == :object) == (self is :member(_))
   claim (result == :keyed_list) == (self is :item(_))
+  claim (result == :set) == (self is :entry(_))
 
   match self {
     :member(_) => :object
     :item(_) => :keyed_list
+    :entry(_) => :set
   }
 }
 
@@ -39,6 +43,7 @@ pub fn spell_path(path: [Step]) -> Text {
         text.add(spell_name(name))
       }
       :item(key) => text.add("[{key.text}]")
+      :entry(entry) => text.add("[={spell_value(entry)}]")
     }
   }
 
@@ -71,6 +76,7 @@ pub spec fn step_spelling(step: Step) -> [u8] {
   match step {
     :member(name) => ['.'] + name_spelling(name)
     :item(key) => ['['] + key.text + [']']
+    :entry(entry) => ['[', '='] + value_spelling(entry) + [']']
   }
 }
 

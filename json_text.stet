@@ -6,7 +6,7 @@ import ./declaration { Declaration }
 import ./fields { FieldPath, Step, Value }
 import ./keys { list_for }
 import ./rules { Rules }
-import ./spelling { name_spelling }
+import ./spelling { name_spelling, value_spelling }
 
 // The library claims nothing of `normalize`, so a proof only knows that it was called on this text.
 pub spec fn normalized(source: [u8]) -> [u8] {
@@ -38,7 +38,7 @@ pub spec fn is_readable(node: json.Node) -> Bool {
   node.is_in_fully_parsed_doc() and not node.last_duplicate_wins()
 }
 
-// Which member or item a step leads to, in the value that has this path and offset.
+// Which member, item or entry a step leads to, in the value that has this path and offset.
 pub spec fn position_of(text: [u8], rules: Rules, path: [Step], at: Int, step: Step) -> Int? {
   match step {
     :member(name) =>
@@ -46,6 +46,11 @@ pub spec fn position_of(text: [u8], rules: Rules, path: [Step], at: Int, step: S
     :item(key) => {
       list = try list_for(rules.keyed_lists, path)
       json.item_offsets(text, at).find_where(each => key_at(text, each, list.key) == key.text)
+    }
+    :entry(entry) => {
+      if not rules.has_set_at(path) { return none }
+      json.item_offsets(text, at)
+        .find_where(each => scalar_spelling(text, each) == value_spelling(entry))
     }
   }
 }
@@ -57,18 +62,23 @@ pub spec fn offset_of(text: [u8], rules: Rules, path: [Step]) -> Int? {
   position = try position_of(text, rules, path[..path.size - 1], outer, last)
   match last {
     :member(_) => json.value_offset_of(text, json.name_offsets(text, outer)[position])
-    :item(_) => json.item_offsets(text, outer)[position]
+    :item(_) | :entry(_) => json.item_offsets(text, outer)[position]
   }
 }
 
 // Whether `value` is what the text has at this path, or is none if the text has nothing there.
 pub spec fn is_value_at(text: [u8], rules: Rules, path: [Step], value: Value?) -> Bool {
   at = offset_of(text, rules, path) else return value is none
+  if path.last() is some(:entry(entry)) {
+    return value is some(:whole(whole)) and whole == value_spelling(entry)
+  }
+
   if json.is_object_at(text, at) { return value == :object }
   if json.is_list_at(text, at) and list_for(rules.keyed_lists, path) is not none {
     return value == :keyed_list
   }
 
+  if json.is_list_at(text, at) and rules.has_set_at(path) { return value == :set }
   value is some(:whole(whole)) and whole == normalized(json.compact_text_at(text, at))
 }
 

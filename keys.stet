@@ -1,4 +1,4 @@
-// Which lists are keyed, and how their items are told apart.
+// Which lists are keyed, and how their items, and the entries of sets, are told apart.
 
 part proofs/keys
 
@@ -70,6 +70,16 @@ pub fn key_value(member: json.Node) -> KeyValue fails json.Error {
     :number(written) => :number(json.normalize(written))
     else => fail member.error("must be a string, a number or a boolean, as it's the item's key")
   }
+}
+
+pub fn set_entry(node: json.Node) -> KeyValue fails json.Error {
+  claim if succeeds { result == key_value(node) }
+
+  if node.value() is not :text(_) | :number(_) | :bool(_) {
+    fail node.error("must be a string, a number or a boolean, as its list is a set")
+  }
+
+  key_value(node)
 }
 
 // Two items are taken for the same one just when they agree on every member of the key.

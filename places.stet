@@ -6,6 +6,12 @@ import ./fields { Step }
 // members, so it passes through the items along the way, and an item is at its list's place.
 pub type Place = List<Text>
 
+pub fn is_at_any(places: [Place], path: [Step]) -> Bool {
+  claim result == covers(places, path)
+
+  places.any(place => is_at(place, path))
+}
+
 pub fn is_at(place: Place, path: [Step]) -> Bool {
   claim result == leads_to(place, member_names(path))
 
@@ -35,4 +41,8 @@ pub spec fn member_names(path: [Step]) -> [Text] {
 
 pub spec fn leads_to(place: Place, names: [Text]) -> Bool {
   place.size == names.size and every at, wanted in place { wanted == "*" or wanted == names[at] }
+}
+
+pub spec fn covers(places: [Place], path: [Step]) -> Bool {
+  any place in places { leads_to(place, member_names(path)) }
 }

@@ -1,7 +1,7 @@
 // Laws about more than one submission. This file is only here for its proofs.
 
 import ./declaration { Declaration }
-import ./fieldowners { KeyedList, SharedRecord, listed_alike, only_one_listing }
+import ./fieldowners { KeyedList, Place, SharedRecord, listed_alike, only_one_listing }
 import ./ownership { Table }
 
 // Once a declaration is accepted, it's accepted again, with or without force, and changes nothing.
@@ -49,11 +49,12 @@ pub fn restoring_keeps_ownership(
   config: SharedRecord,
   record: Str,
   keyed_lists: List<KeyedList>,
+  sets: List<Place>,
 ) -> Bool {
   claim result
 
   saved = config.ownership()
-  restored = SharedRecord.restore(record, saved, keyed_lists) catch _ { return true }
+  restored = SharedRecord.restore(record, saved, keyed_lists, sets) catch _ { return true }
   after = restored.ownership()
   proof only_one_listing(restored, saved, after)
   after == saved

@@ -10,8 +10,10 @@ import ./fields { FieldPath, Step, Value, spell_path }
 import ./json_text {
   is_declared_by, is_readable, is_value_at, key_at, normalized, offset_of, position_of,
 }
-import ./keys { KeyedList, keyed_list_at, list_for, step_to }
+import ./keys { KeyedList, keyed_list_at, list_for, set_entry, step_to }
+import ./places { is_at_any }
 import ./rules { Rules }
+import ./spelling { spell_value }
 
 pub fn read_declaration(text: Str, rules: Rules, max_path_bytes: Size) -> Declaration
     fails json.Error {
@@ -88,6 +90,28 @@ fn Reader.read_items(edit self, list: json.Node, keyed: KeyedList) fails json.Er
   proof if is_on_track { read_to_the_end(self, list, count, old @declaration) }
 }
 
+fn Reader.read_entries(edit self, set: json.Node) fails json.Error {
+  spec is_on_track = (old self).is_entering(set) and (old @rules).has_set_at(old @path)
+
+  claim if succeeds { @is_back_at(old self) }
+  claim if succeeds and is_on_track { @has_read_inside(set, old @declaration) }
+
+  spec var count = 0
+  for node in set.items() {
+    invariant @is_back_at(old self)
+    invariant if is_on_track { are_items_after(_rest, set, count) }
+    invariant if is_on_track { @has_read(set, count, old @declaration) }
+
+    entry = set_entry(node)
+    @path.push(:entry(entry))
+    @declare(node, :whole(spell_value(entry)))
+    _ = @path.pop()
+    spec count += 1
+  }
+
+  proof if is_on_track { read_to_the_end(self, set, count, old @declaration) }
+}
+
 fn Reader.read_field(edit self, node: json.Node) fails json.Error {
   claim if succeeds { @is_back_at(old self) }
   claim if succeeds { not (old @declaration).values.has(@path) }
@@ -99,6 +123,9 @@ fn Reader.read_field(edit self, node: json.Node) fails json.Error {
   } else if node.value() is :list(_) and keyed_list_at(@rules.keyed_lists, @path) is some(keyed) {
     @declare(node, :keyed_list)
     @read_items(node, keyed)
+  } else if node.value() is :list(_) and is_at_any(@rules.sets, @path) {
+    @declare(node, :set)
+    @read_entries(node)
   } else {
     @declare(node, :whole(whole_value(node)))
     proof nothing_to_read(self, node)
@@ -135,7 +162,11 @@ fn Reader.declare(edit self, node: json.Node, take value: Value) fails json.Erro
     fail node.error("takes the fields' paths past max_path_bytes, which is {@max_path_bytes}")
   }
 
-  // The parser has refused repeated names, so only an item can be declared twice.
-  if not @declaration.add(@path, value) { fail node.error("has the same key as an earlier item") }
+  // The parser has refused repeated names, so only an entry or an item can be declared twice.
+  if not @declaration.add(@path, value) {
+    if @path.last() is some(:entry(_)) { fail node.error("is the same as an earlier entry") }
+    fail node.error("has the same key as an earlier item")
+  }
+
   @path_bytes = path_bytes
 }

@@ -1,5 +1,15 @@
 // The rules that decide how a record is taken apart into fields.
 
-import ./keys { KeyedList }
+import ./fields { Step }
+import ./keys { KeyedList, list_for }
+import ./places { Place, covers }
 
-pub data Rules { keyed_lists: List<KeyedList> }
+pub data Rules { keyed_lists: List<KeyedList>, sets: List<Place> }
+  where sets.all(place => not place.is_empty())
+
+// The claims are written in terms of these definitions.
+
+// Whether a list at this path is a set.
+pub spec fn Rules.has_set_at(self, path: [Step]) -> Bool {
+  covers(@sets, path) and list_for(@keyed_lists, path) is none
+}

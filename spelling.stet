@@ -1,4 +1,4 @@
-// How a member's name and an item's key are spelled in a path.
+// How a member's name, an item's key and a set's entry are spelled in a path.
 
 part proofs/spelling
 
@@ -11,6 +11,7 @@ pub type Key { pub readonly text: Text }
 
 pub data KeyMember { name: Text, value: KeyValue }
 
+// What a member of a key can hold, and what an entry of a set can be.
 pub type KeyValue = text(Text) | number(Numeral) | bool(Bool)
 
 // A number as `json.normalize` spells it. That function claims nothing, so this is checked as the
@@ -25,14 +26,29 @@ pub fn Key.of(members: [KeyMember]) -> Key {
     if index > 0 { text.push(',') }
     text.add(spell_name(member.name))
     text.push('=')
-    match member.value {
-      :text(string) => json.quote_into(edit text, string)
-      :number(numeral) => text.add(numeral)
-      :bool(flag) => text.add(if flag { "true" } else { "false" })
-    }
+    spell_value_into(edit text, member.value)
   }
 
   Key { text }
+}
+
+// Spells a value as JSON, which is how a path has it too.
+pub fn spell_value(value: KeyValue) -> Text {
+  claim result == value_spelling(value)
+
+  var text = ""
+  spell_value_into(edit text, value)
+  text
+}
+
+fn spell_value_into(edit text: Text, value: KeyValue) {
+  claim text == old text + value_spelling(value)
+
+  match value {
+    :text(string) => json.quote_into(edit text, string)
+    :number(numeral) => text.add(numeral)
+    :bool(flag) => text.add(if flag { "true" } else { "false" })
+  }
 }
 
 // Quotes a member's name unless it's a plain word.

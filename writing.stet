@@ -55,7 +55,7 @@ fn Layout.write_value(self, value: Value, contents: [Size], edit out: Text) {
   match value {
     // allow(may-not-terminate): each call is for a longer path, and none has over 100 steps.
     :object => @write_contents('{', contents, '}', edit out)
-    :keyed_list => @write_contents('[', contents, ']', edit out)
+    :keyed_list | :set => @write_contents('[', contents, ']', edit out)
     :whole(text) => out.add(text)
   }
 }
@@ -123,7 +123,7 @@ pub spec fn label(path: [Step]) -> [u8] {
 pub spec fn value_json(value: Value, contents: [u8]) -> [u8] {
   match value {
     :object => ['{'] + contents + ['}']
-    :keyed_list => ['['] + contents + [']']
+    :keyed_list | :set => ['['] + contents + [']']
     :whole(text) => text.bytes
   }
 }

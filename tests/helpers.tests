@@ -6,6 +6,11 @@ pub fn owners(config: SharedRecord, path: Str) -> Text {
   (config.ownership().get(path) else []).join(" ")
 }
 
+// Lists the rows of the ownership, each as in "a: ann bot".
+pub fn rows(config: SharedRecord) -> List<Text> {
+  config.ownership().map((path, names) => "{path}: {names.join(" ")}")
+}
+
 // Lists a submission's conflicts, as in "a: ann bot; b: ann".
 pub fn conflicts(config: SharedRecord, writer: Str, declaration: Str) -> Text {
   _ = config.submit(writer, declaration) catch Conflicts(refusal) {

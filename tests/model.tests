@@ -1,10 +1,11 @@
 // Compares the package with a plain model, which keeps no table of owners. It keeps each writer's
 // declaration as a tree, and the record is whatever those trees add up to.
 
-import fieldowners { Conflicts, KeyedList, SharedRecord }
+import fieldowners { Conflicts, KeyedList, Place, SharedRecord }
+import json
 
-// `label` is the node's part of its path, such as .a or [id=1]. `kind` is "object", "list", or the
-// JSON of a value that's owned whole.
+// `label` is the node's part of its path, such as .a, [id=1] or [=1]. `kind` is "object", "list",
+// or the JSON of a value that's owned whole.
 data Node { label: Text, kind: Text, children: List<Node> = [] }
 
 // Returns a member's name as JSON. Its label has the quotes already, unless it's a plain word.
@@ -15,6 +16,11 @@ fn Node.name(self) -> Text {
 fn empty_root() -> Node { Node { label: "", kind: "object" } }
 
 fn Node.child(self, label: Str) -> read Node? { @children.first_where(each => each.label == label) }
+
+// Adds a child, unless there's one with its label.
+fn Node.add(edit self, take child: Node) {
+  if @child(child.label) is none { @children.push(child) }
+}
 
 fn Node.json(self) -> Text {
   match @kind {
@@ -127,25 +133,41 @@ const vocabularies: List<Words> = [
   },
 ]
 
-// Lists are keyed in the top two levels of members, and are owned whole below those.
-fn Words.keyed_lists(self) -> List<KeyedList> {
-  [KeyedList { at: ["*"], key: @key }, KeyedList { at: ["*", "*"], key: @key }]
+// The words and the rules of one run. Lists are keyed in the top two levels of members, and are
+// owned whole below those. With `has_sets`, only those named `a` are keyed, and the rest are sets.
+data Setup { words: Words, has_sets: Bool }
+
+fn each_setup() -> Setup {
+  Setup { words: vocabularies[each(0..vocabularies.size)], has_sets: each(false, true) }
 }
 
-fn Words.object_node(self, label: Str, members: Members, level: Int) -> Node {
+fn Setup.keyed_lists(self) -> List<KeyedList> {
+  label = @words.labels[0]
+  name: Text = if @has_sets { json.unquote(label) else label } else { "*" }
+  [KeyedList { at: [name], key: @words.key }, KeyedList { at: ["*", name], key: @words.key }]
+}
+
+fn Setup.sets(self) -> List<Place> {
+  if @has_sets { [["*"], ["*", "*"]] } else { [] }
+}
+
+fn Setup.empty_record(self) -> SharedRecord { SharedRecord.new(@keyed_lists(), @sets()) }
+
+fn Setup.restored(self, config: SharedRecord) -> SharedRecord {
+  SharedRecord.restore(config.record(), config.ownership(), @keyed_lists(), @sets())
+}
+
+fn Setup.object_node(self, label: Str, members: Members, level: Int) -> Node {
   var object = Node { label, kind: "object" }
-  for (name, shape) in members {
-    member = ".{@labels[Int(name)]}"
-    if object.child(member) is none { object.children.push(@node_of(member, shape, level + 1)) }
-  }
+  for (name, shape) in members { object.add(@node_of(name, shape, level + 1)) }
 
   object
 }
 
-fn Words.item_node(self, id: Id, members: Members, level: Int) -> Node {
-  key = List.filled_by(@key.size, at => Node {
-    label: ".{@key_labels[at]}",
-    kind: @ids[id - 1][at],
+fn Setup.item_node(self, id: Id, members: Members, level: Int) -> Node {
+  key = List.filled_by(@words.key.size, at => Node {
+    label: ".{@words.key_labels[at]}",
+    kind: @words.ids[id - 1][at],
   })
 
   label = "[" + key.map(member => "{member.label[1..]}={member.kind}").join(",") + "]"
@@ -154,7 +176,8 @@ fn Words.item_node(self, id: Id, members: Members, level: Int) -> Node {
   item
 }
 
-fn Words.node_of(self, label: Str, shape: Shape, level: Int) -> Node {
+fn Setup.node_of(self, name: Name, shape: Shape, level: Int) -> Node {
+  label = ".{@words.labels[Int(name)]}"
   match shape {
     :one => Node { label, kind: "1" }
     :null => Node { label, kind: "null" }
@@ -163,8 +186,11 @@ fn Words.node_of(self, label: Str, shape: Shape, level: Int) -> Node {
     :list(items) => {
       var list = Node { label, kind: "list" }
       for (id, members) in items {
-        item = @item_node(id, members, level)
-        if list.child(item.label) is none { list.children.push(item) }
+        if @has_sets and name != :a {
+          for entry in @words.ids[id - 1] { list.add(Node { label: "[={entry}]", kind: entry }) }
+        } else {
+          list.add(@item_node(id, members, level))
+        }
       }
 
       list
@@ -181,11 +207,11 @@ fn sorted_rows(owners: Map<Text, List<Text>>) -> List<(Text, List<Text>)> {
 fn submit_to_both(
   edit config: SharedRecord,
   edit model: Model,
-  words: Words,
+  setup: Setup,
   submission: Submission,
 ) {
   writer = submission.writer.name
-  declaration = words.object_node("", submission.members, 0)
+  declaration = setup.object_node("", submission.members, 0)
   losses = model.losses(writer, declaration)
   config = config.submit(writer, declaration.json(), submission.force) catch Conflicts(refusal) {
     expect not submission.force and not losses.is_empty()
@@ -204,10 +230,10 @@ fn submit_to_both(
 test "the record and its owners are what the declarations add up to" (
   submissions: List<Submission>,
 ) {
-  words = vocabularies[each(0..vocabularies.size)]
-  var config = SharedRecord.new(words.keyed_lists()), model = Model { record: empty_root() }
+  setup = each_setup()
+  var config = setup.empty_record(), model = Model { record: empty_root() }
   for submission in submissions {
-    submit_to_both(edit config, edit model, words, submission)
+    submit_to_both(edit config, edit model, setup, submission)
     expect config.record() == model.record.json()
     expect config.ownership().map((path, owners) => (path, owners))
       == sorted_rows(model.ownership())
@@ -220,11 +246,11 @@ test "the record and its owners are what the declarations add up to" (
 test "a record that's restored after each submission behaves the same" (
   submissions: List<Submission>,
 ) {
-  words = vocabularies[each(0..vocabularies.size)]
-  var config = SharedRecord.new(words.keyed_lists()), model = Model { record: empty_root() }
+  setup = each_setup()
+  var config = setup.empty_record(), model = Model { record: empty_root() }
   for submission in submissions {
-    submit_to_both(edit config, edit model, words, submission)
-    config = SharedRecord.restore(config.record(), config.ownership(), words.keyed_lists())
+    submit_to_both(edit config, edit model, setup, submission)
+    config = setup.restored(config)
     expect config.record() == model.record.json()
     expect config.ownership().map((path, owners) => (path, owners))
       == sorted_rows(model.ownership())
