@@ -68,13 +68,18 @@ pub const default_max_path_bytes = 32_000_000
 // Returns an empty record. A list takes its key from the first of `keyed_lists` that matches it. If
 // none does, it's a set if it's at one of `sets`, and is otherwise owned whole. A set's entries are
 // strings, numbers or booleans, which are owned one by one.
+//
+// An object at one of `whole_objects` is one field, and no rule applies inside it. If a keyed list
+// is there, that goes for each of its items.
 pub fn SharedRecord.new(
   take keyed_lists: List<KeyedList> = [],
   take sets: List<Place> = [],
+  take whole_objects: List<Place> = [],
 ) -> SharedRecord {
-  claim result.table.fields.is_empty() and result.rules == old Rules { keyed_lists, sets }
+  claim result.table.fields.is_empty()
+    and result.rules == old Rules { keyed_lists, sets, whole_objects }
 
-  SharedRecord { rules: Rules { keyed_lists, sets }, table: Table.new() }
+  SharedRecord { rules: Rules { keyed_lists, sets, whole_objects }, table: Table.new() }
 }
 
 // Carries on from what `record` and `ownership` returned, given the same rules as before.
@@ -86,8 +91,9 @@ pub fn SharedRecord.restore(
   ownership: Ownership,
   take keyed_lists: List<KeyedList> = [],
   take sets: List<Place> = [],
+  take whole_objects: List<Place> = [],
 ) -> SharedRecord fails Mismatch | json.Error {
-  spec given = old Rules { keyed_lists, sets }
+  spec given = old Rules { keyed_lists, sets, whole_objects }
 
   claim if succeeds { result.rules == given }
   claim (fails json.Error { .. }) == (read_record(record, ownership, given) fails)
@@ -104,7 +110,7 @@ pub fn SharedRecord.restore(
     every table: Table { not fits(table, declared, ownership, given) }
   }
 
-  rules = Rules { keyed_lists, sets }
+  rules = Rules { keyed_lists, sets, whole_objects }
   table = restore_table(record, ownership, rules)
   SharedRecord { rules, table }
 }
@@ -229,7 +235,7 @@ pub fn SharedRecord.owned_by(self, writer: Str) -> Text {
 }
 
 // Returns the owners of every field, sorted by path. An object, a keyed list, an item or a set is a
-// field too, which is shared by everyone who declares it.
+// field too, which is shared by everyone who declares it. What's owned whole has no rows inside it.
 pub fn SharedRecord.ownership(self) -> Ownership {
   claim lists_owners(result, @table.fields)
   claim is_ascending(result.keys()) and every _, owners in result { is_ascending(owners) }

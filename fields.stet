@@ -13,8 +13,9 @@ pub type Step = member(Text) | item(Key) | entry(KeyValue)
 pub type FieldPath = List<Step>
 
 // An object, a keyed list and a set are fields too, but their contents are fields of their own. So
-// two writers agree on an object whatever each puts in it. Anything else is owned whole, and is
-// kept as normalized JSON, so that two values are equal exactly when their texts are.
+// two writers agree on an object whatever each puts in it. Anything else is owned whole, and so is
+// an object if the rules say so. It's kept as normalized JSON, so that two values are equal exactly
+// when their texts are.
 pub type Value = object | keyed_list | set | whole(Text)
 
 // Returns what a field has to hold for this step to lead into it.

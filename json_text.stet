@@ -41,8 +41,10 @@ pub spec fn is_readable(node: json.Node) -> Bool {
 // Which member, item or entry a step leads to, in the value that has this path and offset.
 pub spec fn position_of(text: [u8], rules: Rules, path: [Step], at: Int, step: Step) -> Int? {
   match step {
-    :member(name) =>
+    :member(name) => {
+      if rules.is_whole_at(path) { return none }
       json.name_offsets(text, at).find_where(each => json.text_at(text, each) == some(name.bytes))
+    }
     :item(key) => {
       list = try list_for(rules.keyed_lists, path)
       json.item_offsets(text, at).find_where(each => key_at(text, each, list.key) == key.text)
@@ -73,7 +75,7 @@ pub spec fn is_value_at(text: [u8], rules: Rules, path: [Step], value: Value?) -
     return value is some(:whole(whole)) and whole == value_spelling(entry)
   }
 
-  if json.is_object_at(text, at) { return value == :object }
+  if json.is_object_at(text, at) and not rules.is_whole_at(path) { return value == :object }
   if json.is_list_at(text, at) and list_for(rules.keyed_lists, path) is not none {
     return value == :keyed_list
   }

@@ -50,11 +50,15 @@ pub fn restoring_keeps_ownership(
   record: Str,
   keyed_lists: List<KeyedList>,
   sets: List<Place>,
+  whole_objects: List<Place>,
 ) -> Bool {
   claim result
 
   saved = config.ownership()
-  restored = SharedRecord.restore(record, saved, keyed_lists, sets) catch _ { return true }
+  restored = SharedRecord.restore(record, saved, keyed_lists, sets, whole_objects) catch _ {
+    return true
+  }
+
   after = restored.ownership()
   proof only_one_listing(restored, saved, after)
   after == saved

@@ -117,7 +117,7 @@ fn Reader.read_field(edit self, node: json.Node) fails json.Error {
   claim if succeeds { not (old @declaration).values.has(@path) }
   claim if succeeds and (old self).is_at(node) { @has_read_all(node, old @declaration) }
 
-  if node.value() is :object(_) {
+  if node.value() is :object(_) and not is_at_any(@rules.whole_objects, @path) {
     @declare(node, :object)
     @read_members(node)
   } else if node.value() is :list(_) and keyed_list_at(@rules.keyed_lists, @path) is some(keyed) {

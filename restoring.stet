@@ -112,12 +112,13 @@ fn with_owners(record: Declaration, ownership: Map<Text, List<Text>>) -> Map<Fie
   fields
 }
 
-// If an item's owner didn't own its key, the key could be removed and the item left behind.
+// If an item's owner didn't own its key, the key could be removed and the item left behind. An
+// item that's owned whole has its key in its value.
 fn check_keys(table: Table, rules: Rules) fails Mismatch {
   claim succeeds == owners_own_keys(table, rules)
 
   for path, item in table.fields {
-    if path.last() is not some(:item(_)) { continue }
+    if path.last() is not some(:item(_)) or item.value is :whole(_) { continue }
     list = keyed_list_at(rules.keyed_lists, path) else panic("an item isn't in a keyed list")
     for name in list.key {
       key = table.fields[copy path + [Step.member(name)]]
@@ -155,7 +156,9 @@ pub spec fn is_pairing(
 
 pub spec fn owners_own_keys(table: Table, rules: Rules) -> Bool {
   every path, item in table.fields {
-    if path.last() is some(:item(_)) and list_for(rules.keyed_lists, path) is some(list) {
+    if path.last() is some(:item(_))
+        and item.value is not :whole(_)
+        and list_for(rules.keyed_lists, path) is some(list) {
       every name in list.key {
         every owner in item.owners {
           table.fields.get(path + [Step.member(name)]) is some(key) and key.owners.has(owner)

@@ -4,8 +4,8 @@ import ./fields { Step }
 import ./keys { KeyedList, list_for }
 import ./places { Place, covers }
 
-pub data Rules { keyed_lists: List<KeyedList>, sets: List<Place> }
-  where sets.all(place => not place.is_empty())
+pub data Rules { keyed_lists: List<KeyedList>, sets: List<Place>, whole_objects: List<Place> }
+  where sets.all(place => not place.is_empty()) and whole_objects.all(place => not place.is_empty())
 
 // The claims are written in terms of these definitions.
 
@@ -13,3 +13,6 @@ pub data Rules { keyed_lists: List<KeyedList>, sets: List<Place> }
 pub spec fn Rules.has_set_at(self, path: [Step]) -> Bool {
   covers(@sets, path) and list_for(@keyed_lists, path) is none
 }
+
+// Whether an object at this path, which may be a keyed list's item, is owned whole.
+pub spec fn Rules.is_whole_at(self, path: [Step]) -> Bool { covers(@whole_objects, path) }

@@ -5,8 +5,8 @@ import fieldowners { Conflicts, KeyedList, Place, SharedRecord }
 import json
 
 // `label` is the node's part of its path, such as .a, [id=1] or [=1]. `kind` is "object", "list",
-// or the JSON of a value that's owned whole.
-data Node { label: Text, kind: Text, children: List<Node> = [] }
+// or the JSON of a value that's owned whole. `written` is what its writer submits, if that differs.
+data Node { label: Text, kind: Text, children: List<Node> = [], written: Text? = none }
 
 // Returns a member's name as JSON. Its label has the quotes already, unless it's a plain word.
 fn Node.name(self) -> Text {
@@ -28,6 +28,12 @@ fn Node.json(self) -> Text {
     "list" => "[" + @children.map(each => each.json()).join(",") + "]"
     else => @kind
   }
+}
+
+fn Node.submitted(self) -> Text {
+  if @written is some(text) { return text }
+  children = @children.map(each => Node { label: each.label, kind: each.submitted() })
+  Node { ..self, children }.json()
 }
 
 // Returns the paths of all the nodes below this one, whose own path is `prefix`.
@@ -135,10 +141,15 @@ const vocabularies: List<Words> = [
 
 // The words and the rules of one run. Lists are keyed in the top two levels of members, and are
 // owned whole below those. With `has_sets`, only those named `a` are keyed, and the rest are sets.
-data Setup { words: Words, has_sets: Bool }
+// Objects and items are owned whole at `whole_level`.
+data Setup { words: Words, has_sets: Bool, whole_level: Size? }
 
 fn each_setup() -> Setup {
-  Setup { words: vocabularies[each(0..vocabularies.size)], has_sets: each(false, true) }
+  Setup {
+    words: vocabularies[each(0..vocabularies.size)],
+    has_sets: each(false, true),
+    whole_level: each(none, some(1), some(2)),
+  }
 }
 
 fn Setup.keyed_lists(self) -> List<KeyedList> {
@@ -151,10 +162,22 @@ fn Setup.sets(self) -> List<Place> {
   if @has_sets { [["*"], ["*", "*"]] } else { [] }
 }
 
-fn Setup.empty_record(self) -> SharedRecord { SharedRecord.new(@keyed_lists(), @sets()) }
+fn Setup.whole_objects(self) -> List<Place> {
+  if @whole_level is some(level) { [List.filled(level, Text("*"))] } else { [] }
+}
+
+fn Setup.empty_record(self) -> SharedRecord {
+  SharedRecord.new(@keyed_lists(), @sets(), @whole_objects())
+}
 
 fn Setup.restored(self, config: SharedRecord) -> SharedRecord {
-  SharedRecord.restore(config.record(), config.ownership(), @keyed_lists(), @sets())
+  SharedRecord.restore(
+    config.record(),
+    config.ownership(),
+    @keyed_lists(),
+    @sets(),
+    @whole_objects(),
+  )
 }
 
 fn Setup.object_node(self, label: Str, members: Members, level: Int) -> Node {
@@ -173,7 +196,12 @@ fn Setup.item_node(self, id: Id, members: Members, level: Int) -> Node {
   label = "[" + key.map(member => "{member.label[1..]}={member.kind}").join(",") + "]"
   var item = @object_node(label, members, level)
   item.children.append(key)
-  item
+  @whole_if_ruled(item, level)
+}
+
+fn Setup.whole_if_ruled(self, object: Node, level: Int) -> Node {
+  if @whole_level != level { return object }
+  Node { label: object.label, kind: json.normalize(object.json()), written: object.submitted() }
 }
 
 fn Setup.node_of(self, name: Name, shape: Shape, level: Int) -> Node {
@@ -181,7 +209,7 @@ fn Setup.node_of(self, name: Name, shape: Shape, level: Int) -> Node {
   match shape {
     :one => Node { label, kind: "1" }
     :null => Node { label, kind: "null" }
-    :object(members) => @object_node(label, members, level)
+    :object(members) => @whole_if_ruled(@object_node(label, members, level), level)
     :list(items) if level > 2 => Node { label, kind: "[{items.size}]" }
     :list(items) => {
       var list = Node { label, kind: "list" }
@@ -213,7 +241,11 @@ fn submit_to_both(
   writer = submission.writer.name
   declaration = setup.object_node("", submission.members, 0)
   losses = model.losses(writer, declaration)
-  config = config.submit(writer, declaration.json(), submission.force) catch Conflicts(refusal) {
+  config = config.submit(
+    writer,
+    declaration.submitted(),
+    submission.force,
+  ) catch Conflicts(refusal) {
     expect not submission.force and not losses.is_empty()
     expect refusal.fields.map(field => (field.path, field.owners)) == sorted_rows(losses)
     return
@@ -222,7 +254,7 @@ fn submit_to_both(
   expect submission.force or losses.is_empty()
   model.accept(writer, declaration)
 
-  again = config.submit(writer, declaration.json())
+  again = config.submit(writer, declaration.submitted())
   expect again.record() == config.record()
   expect again.ownership().entry_list() == config.ownership().entry_list()
 }
