@@ -12,6 +12,7 @@ part proofs/fieldowners
 
 import json
 import ./declaration { Declaration }
+import ./defaults
 import ./fields { FieldPath, path_spelling, spell_path }
 import ./json_text { is_declared_by }
 import ./keys
@@ -31,8 +32,16 @@ pub type Place = places.Place
 
 // Marks a list whose items are owned one by one, as in
 // `KeyedList { at: ["containers", "ports"], key: ["port", "protocol"] }`. `at` is its Place, and
-// `key` has the names of the members that identify an item.
+// `key` has the names of the members that identify an item. Any of those may have a default, as in
+// `defaults: [("protocol", :text("TCP"))]`. An item that leaves that member out is read as though
+// it ended with it.
 pub type KeyedList = keys.KeyedList
+
+// A default for a member of a key, such as `:text("TCP")`, `:number("80")` or `:bool(true)`.
+pub type KeyDefault = defaults.KeyDefault
+
+// A number in any of JSON's spellings.
+pub type JsonNumber = defaults.JsonNumber
 
 // Maps each field's path, such as containers[name="web"].image, to its owners' names, sorted.
 pub type Ownership = Map<Text, List<Text>>

@@ -2,9 +2,11 @@
 // these terms, and none of this runs.
 
 import json
+import json/grammar
 import ./declaration { Declaration }
+import ./defaults { default_spelling }
 import ./fields { FieldPath, Step, Value }
-import ./keys { list_for }
+import ./keys { KeyedList, list_for }
 import ./rules { Rules }
 import ./spelling { name_spelling, value_spelling }
 
@@ -22,20 +24,38 @@ pub spec fn scalar_spelling(text: [u8], at: Int) -> [u8] {
   if json.bool_at(text, at) == true { "true".bytes } else { "false".bytes }
 }
 
+// The default that the item at offset `at` gets for this member, if it has no such member.
+pub spec fn filled_in_at(text: [u8], at: Int, list: KeyedList, name: Str) -> [u8]? {
+  if json.first_member_offset(text, at, name) < 0 { default_spelling(list, name) } else { none }
+}
+
+// One member of the key of the item at offset `at`, whether it's written or filled in.
+pub spec fn key_value_at(text: [u8], at: Int, list: KeyedList, name: Str) -> [u8] {
+  filled_in_at(text, at, list, name)
+    else scalar_spelling(text, json.first_member_offset(text, at, name))
+}
+
 // The key of the item at offset `at`, as it's spelled in a path.
-pub spec fn key_at(text: [u8], at: Int, names: [Text]) -> [u8] {
-  names
-    .map(
-      name => name_spelling(name)
-        + ['=']
-        + scalar_spelling(text, json.first_member_offset(text, at, name))
-    )
-    .join(",")
+pub spec fn key_at(text: [u8], at: Int, list: KeyedList) -> [u8] {
+  list.key.map(name => name_spelling(name) + ['='] + key_value_at(text, at, list, name)).join(",")
+}
+
+// The item at offset `at`, ending with the default for each of `names` that it leaves out.
+pub spec fn completed_text_at(text: [u8], at: Int, list: KeyedList, names: [Text]) -> [u8] {
+  name = names.last() else return json.compact_text_at(text, at)
+  object = completed_text_at(text, at, list, names[..names.size - 1])
+  value = filled_in_at(text, at, list, name) else return object
+  start = if object == `{}`.bytes { `{`.bytes } else { object[..max(object.size - 1, 0)] + [','] }
+  start + json.quoted(name) + [':'] + value + ['}']
 }
 
 // Whether the library's claims tie this node, and all that's inside it, to its document's text.
 pub spec fn is_readable(node: json.Node) -> Bool {
   node.is_in_fully_parsed_doc() and not node.last_duplicate_wins()
+}
+
+pub spec fn is_whole_text(node: json.Node) -> Bool {
+  is_readable(node) and not grammar.lone_surrogate_from(node.document_text(), 0)
 }
 
 // Which member, item or entry a step leads to, in the value that has this path and offset.
@@ -47,7 +67,7 @@ pub spec fn position_of(text: [u8], rules: Rules, path: [Step], at: Int, step: S
     }
     :item(key) => {
       list = try list_for(rules.keyed_lists, path)
-      json.item_offsets(text, at).find_where(each => key_at(text, each, list.key) == key.text)
+      json.item_offsets(text, at).find_where(each => key_at(text, each, list) == key.text)
     }
     :entry(entry) => {
       if not rules.has_set_at(path) { return none }
@@ -68,20 +88,36 @@ pub spec fn offset_of(text: [u8], rules: Rules, path: [Step]) -> Int? {
   }
 }
 
-// Whether `value` is what the text has at this path, or is none if the text has nothing there.
-pub spec fn is_value_at(text: [u8], rules: Rules, path: [Step], value: Value?) -> Bool {
-  at = offset_of(text, rules, path) else return value is none
-  if path.last() is some(:entry(entry)) {
-    return value is some(:whole(whole)) and whole == value_spelling(entry)
-  }
+// The default for this path, if it leads to a member of an item that the text has, and that isn't
+// owned whole.
+pub spec fn default_at(text: [u8], rules: Rules, path: [Step]) -> [u8]? {
+  some(:member(name)) = path.last() else return none
+  item = path[..path.size - 1]
+  if rules.is_whole_at(item) or offset_of(text, rules, item) is none { return none }
+  default_spelling(try rules.list_around(item), name)
+}
 
+pub spec fn is_spelled(value: Value?, spelled: [u8]?) -> Bool {
+  text = spelled else return value is none
+  value is some(:whole(whole)) and whole == text
+}
+
+// Whether `value` is what the text has at this path. Where the text has nothing, that's the path's
+// default, or else none.
+pub spec fn is_value_at(text: [u8], rules: Rules, path: [Step], value: Value?) -> Bool {
+  at = offset_of(text, rules, path) else return is_spelled(value, default_at(text, rules, path))
+  if path.last() is some(:entry(entry)) { return is_spelled(value, value_spelling(entry)) }
   if json.is_object_at(text, at) and not rules.is_whole_at(path) { return value == :object }
   if json.is_list_at(text, at) and list_for(rules.keyed_lists, path) is not none {
     return value == :keyed_list
   }
 
   if json.is_list_at(text, at) and rules.has_set_at(path) { return value == :set }
-  value is some(:whole(whole)) and whole == normalized(json.compact_text_at(text, at))
+  if rules.list_around(path) is some(list) {
+    return is_spelled(value, normalized(completed_text_at(text, at, list, list.key)))
+  }
+
+  is_spelled(value, normalized(json.compact_text_at(text, at)))
 }
 
 // Whether the declaration has every field of the text, with its value, and no others.

@@ -3,12 +3,14 @@
 part proofs/keys
 
 import json
+import ./defaults { KeyDefault, filled_in }
 import ./fields { Step }
-import ./json_text { is_readable, key_at, scalar_spelling }
+import ./json_text { is_readable, key_at, key_value_at, scalar_spelling }
 import ./places { Place, is_at, leads_to, member_names }
 import ./spelling { Key, KeyMember, KeyValue, keys_are_spelled_apart }
 
-pub data KeyedList { at: Place, key: List<Text> } where not at.is_empty() and not key.is_empty()
+pub data KeyedList { at: Place, key: List<Text>, defaults: List<(Text, KeyDefault)> = [] }
+  where not at.is_empty() and not key.is_empty() and defaults.all(((name, _)) => key.has(name))
 
 // Returns the first of `lists` that's at this path.
 pub fn keyed_list_at(lists: [KeyedList], path: [Step]) -> read KeyedList? {
@@ -21,7 +23,7 @@ pub fn keyed_list_at(lists: [KeyedList], path: [Step]) -> read KeyedList? {
 // Returns the step to an item. Two items get the same step just when their keys' values are equal.
 pub fn step_to(list: KeyedList, item: json.Node) -> Step fails json.Error {
   claim if succeeds and is_readable(item) {
-    result is :item(key) and key.text == key_at(item.document_text(), item.offset(), list.key)
+    result is :item(key) and key.text == key_at(item.document_text(), item.offset(), list)
   }
 
   if item.value() is not :object(_) { fail item.error("must be an object, as its list is keyed") }
@@ -34,20 +36,26 @@ pub fn step_to(list: KeyedList, item: json.Node) -> Step fails json.Error {
 fn key_members(list: KeyedList, item: json.Node) -> List<KeyMember> fails json.Error {
   claim if succeeds {
     result.size == list.key.size and every at, name in list.key {
-      result[at].name == name and result[at].value == key_value(item.at(name))
+      result[at].name == name and result[at].value == member_value(list, item, name)
     }
   }
 
   claim if succeeds and is_readable(item) {
     every member in result {
-      spelling.value_spelling(member.value) == scalar_spelling(
-        item.document_text(),
-        json.first_member_offset(item.document_text(), item.offset(), member.name),
-      )
+      spelling.value_spelling(member.value)
+        == key_value_at(item.document_text(), item.offset(), list, member.name)
     }
   }
 
-  list.key.map(name => KeyMember { name, value: key_value(item.at(name)) })
+  list.key.map(name => KeyMember { name, value: member_value(list, item, name) })
+}
+
+fn member_value(list: KeyedList, item: json.Node, name: Str) -> KeyValue fails json.Error {
+  claim if succeeds and is_readable(item) {
+    spelling.value_spelling(result) == key_value_at(item.document_text(), item.offset(), list, name)
+  }
+
+  filled_in(list, item, name) else key_value(item.at(name))
 }
 
 // An object or a list might have fields of its own, which other writers could add to, and so change
@@ -85,7 +93,8 @@ pub fn set_entry(node: json.Node) -> KeyValue fails json.Error {
 // Two items are taken for the same one just when they agree on every member of the key.
 pub proof fn keys_tell_items_apart(list: KeyedList, a: json.Node, b: json.Node) {
   claim if step_to(list, a) returns to_a and step_to(list, b) returns to_b {
-    (to_a == to_b) == every name in list.key { key_value(a.at(name)) == key_value(b.at(name)) }
+    (to_a == to_b)
+      == every name in list.key { member_value(list, a, name) == member_value(list, b, name) }
   }
 
   if key_members(list, a) returns of_a and key_members(list, b) returns of_b {

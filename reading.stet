@@ -5,10 +5,11 @@ part proofs/reading
 import json
 import json/grammar
 import ./declaration { Declaration }
+import ./defaults { completed_json, default_of }
 import ./faults { fault_in }
 import ./fields { FieldPath, Step, Value, spell_path }
 import ./json_text {
-  is_declared_by, is_readable, is_value_at, key_at, normalized, offset_of, position_of,
+  is_declared_by, is_value_at, is_whole_text, key_at, normalized, offset_of, position_of,
 }
 import ./keys { KeyedList, keyed_list_at, list_for, set_entry, step_to }
 import ./places { is_at_any }
@@ -82,12 +83,38 @@ fn Reader.read_items(edit self, list: json.Node, keyed: KeyedList) fails json.Er
     invariant if is_on_track { @has_read(list, count, old @declaration) }
 
     @path.push(step_to(keyed, item))
-    @read_field(item)
+    @read_item(item, keyed)
     _ = @path.pop()
     spec count += 1
   }
 
   proof if is_on_track { read_to_the_end(self, list, count, old @declaration) }
+}
+
+fn Reader.read_item(edit self, item: json.Node, keyed: KeyedList) fails json.Error {
+  spec is_on_track = (old self).is_at(item) and (old @rules).list_around(old @path) == keyed
+
+  claim if succeeds { @is_back_at(old self) }
+  claim if succeeds { not (old @declaration).values.has(@path) }
+  claim if succeeds and is_on_track { @has_read_all(item, old @declaration) }
+
+  if is_at_any(@rules.whole_objects, @path) {
+    @declare(item, :whole(json.normalize(completed_json(keyed, item))))
+  } else {
+    @declare(item, :object)
+    @read_members(item)
+    @declare_defaults(item, keyed)
+  }
+}
+
+// Declares each of an item's defaults that wasn't among its members.
+fn Reader.declare_defaults(edit self, item: json.Node, keyed: KeyedList) fails json.Error {
+  for name in keyed.key {
+    value = default_of(keyed, name) else continue
+    @path.push(:member(name))
+    if not @declaration.values.has(@path) { @declare(item.at(name), :whole(spell_value(value))) }
+    _ = @path.pop()
+  }
 }
 
 fn Reader.read_entries(edit self, set: json.Node) fails json.Error {

@@ -16,3 +16,8 @@ pub spec fn Rules.has_set_at(self, path: [Step]) -> Bool {
 
 // Whether an object at this path, which may be a keyed list's item, is owned whole.
 pub spec fn Rules.is_whole_at(self, path: [Step]) -> Bool { covers(@whole_objects, path) }
+
+// The keyed list that this path leads to an item of.
+pub spec fn Rules.list_around(self, path: [Step]) -> KeyedList? {
+  if path.last() is some(:item(_)) { list_for(@keyed_lists, path) } else { none }
+}

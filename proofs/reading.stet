@@ -2,10 +2,6 @@
 
 part of reading
 
-spec fn is_whole_text(node: json.Node) -> Bool {
-  is_readable(node) and not grammar.lone_surrogate_from(node.document_text(), 0)
-}
-
 // Whether `inner` is `outer`, or is inside it.
 spec fn is_within(inner: [Step], outer: [Step]) -> Bool {
   inner.size >= outer.size and inner[..outer.size] == outer

@@ -1,7 +1,7 @@
 // Compares the package with a plain model, which keeps no table of owners. It keeps each writer's
 // declaration as a tree, and the record is whatever those trees add up to.
 
-import fieldowners { Conflicts, KeyedList, Place, SharedRecord }
+import fieldowners { Conflicts, KeyDefault, KeyedList, Place, SharedRecord }
 import json
 
 // `label` is the node's part of its path, such as .a, [id=1] or [=1]. `kind` is "object", "list",
@@ -109,7 +109,8 @@ fn Model.ownership(self) -> Map<Text, List<Text>> {
 type Writer = ann | bot | cat
 type Name = a | b
 type Id = Int where 1 <= it <= 3
-type Shape = one | null | object(Members) | list(List<(Id, Members)>)
+type Shape = one | null | object(Members) | list(List<Item>)
+data Item { id: Id, members: Members, omits_defaults: Bool }
 type Members = List<(Name, Shape)>
 data Submission { writer: Writer, members: Members, force: Bool }
 
@@ -141,21 +142,36 @@ const vocabularies: List<Words> = [
 
 // The words and the rules of one run. Lists are keyed in the top two levels of members, and are
 // owned whole below those. With `has_sets`, only those named `a` are keyed, and the rest are sets.
-// Objects and items are owned whole at `whole_level`.
-data Setup { words: Words, has_sets: Bool, whole_level: Size? }
+// Objects and items are owned whole at `whole_level`. With `has_defaults`, the key defaults to the
+// first id, which an item may then leave out.
+data Setup { words: Words, has_sets: Bool, whole_level: Size?, has_defaults: Bool }
 
 fn each_setup() -> Setup {
   Setup {
     words: vocabularies[each(0..vocabularies.size)],
     has_sets: each(false, true),
     whole_level: each(none, some(1), some(2)),
+    has_defaults: each(false, true),
   }
 }
 
 fn Setup.keyed_lists(self) -> List<KeyedList> {
   label = @words.labels[0]
   name: Text = if @has_sets { json.unquote(label) else label } else { "*" }
-  [KeyedList { at: [name], key: @words.key }, KeyedList { at: ["*", name], key: @words.key }]
+  [
+    KeyedList { at: [name], key: @words.key, defaults: @defaults() },
+    KeyedList { at: ["*", name], key: @words.key, defaults: @defaults() },
+  ]
+}
+
+fn Setup.defaults(self) -> List<(Text, KeyDefault)> {
+  if not @has_defaults { return [] }
+  List.filled_by(@words.key.size, at => (@words.key[at], default_from(@words.ids[0][at])))
+}
+
+fn default_from(spelled: Str) -> KeyDefault {
+  if json.unquote(spelled) is some(text) { return :text(text) }
+  if spelled == "true" { :bool(true) } else { :number(spelled) }
 }
 
 fn Setup.sets(self) -> List<Place> {
@@ -187,14 +203,20 @@ fn Setup.object_node(self, label: Str, members: Members, level: Int) -> Node {
   object
 }
 
-fn Setup.item_node(self, id: Id, members: Members, level: Int) -> Node {
+fn Setup.item_node(self, drawn: Item, level: Int) -> Node {
   key = List.filled_by(@words.key.size, at => Node {
     label: ".{@words.key_labels[at]}",
-    kind: @words.ids[id - 1][at],
+    kind: @words.ids[drawn.id - 1][at],
   })
 
   label = "[" + key.map(member => "{member.label[1..]}={member.kind}").join(",") + "]"
-  var item = @object_node(label, members, level)
+  var item = @object_node(label, drawn.members, level)
+  if @has_defaults and drawn.omits_defaults and drawn.id == 1 {
+    // No rule applies inside what's owned whole, so nothing is filled in there.
+    if @whole_level is some(whole) and whole < level { return item }
+    item.written = item.submitted()
+  }
+
   item.children.append(key)
   @whole_if_ruled(item, level)
 }
@@ -213,11 +235,13 @@ fn Setup.node_of(self, name: Name, shape: Shape, level: Int) -> Node {
     :list(items) if level > 2 => Node { label, kind: "[{items.size}]" }
     :list(items) => {
       var list = Node { label, kind: "list" }
-      for (id, members) in items {
+      for item in items {
         if @has_sets and name != :a {
-          for entry in @words.ids[id - 1] { list.add(Node { label: "[={entry}]", kind: entry }) }
+          for entry in @words.ids[item.id - 1] {
+            list.add(Node { label: "[={entry}]", kind: entry })
+          }
         } else {
-          list.add(@item_node(id, members, level))
+          list.add(@item_node(item, level))
         }
       }
 
