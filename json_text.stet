@@ -58,6 +58,12 @@ pub spec fn is_whole_text(node: json.Node) -> Bool {
   is_readable(node) and not grammar.lone_surrogate_from(node.document_text(), 0)
 }
 
+pub spec fn is_scalar(node: json.Node) -> Bool {
+  json.text_at(node.document_text(), node.offset()) is not none
+    or json.number_at(node.document_text(), node.offset()) is not none
+    or json.bool_at(node.document_text(), node.offset()) is not none
+}
+
 // Which member, item or entry a step leads to, in the value that has this path and offset.
 pub spec fn position_of(text: [u8], rules: Rules, path: [Step], at: Int, step: Step) -> Int? {
   match step {

@@ -3,9 +3,9 @@
 part proofs/keys
 
 import json
-import ./defaults { KeyDefault, filled_in }
+import ./defaults { KeyDefault, default_spelling, filled_in }
 import ./fields { Step }
-import ./json_text { is_readable, key_at, key_value_at, scalar_spelling }
+import ./json_text { is_readable, is_scalar, key_at, key_value_at, scalar_spelling }
 import ./places { Place, is_at, leads_to, member_names }
 import ./spelling { Key, KeyMember, KeyValue, keys_are_spelled_apart }
 
@@ -51,6 +51,12 @@ fn key_members(list: KeyedList, item: json.Node) -> List<KeyMember> fails json.E
 }
 
 fn member_value(list: KeyedList, item: json.Node, name: Str) -> KeyValue fails json.Error {
+  // A default never replaces what's written, even a null, and no other member may be left out.
+  claim if succeeds
+      and (item.at(name).value() is not :missing or default_spelling(list, name) is none) {
+    result == key_value(item.at(name))
+  }
+
   claim if succeeds and is_readable(item) {
     spelling.value_spelling(result) == key_value_at(item.document_text(), item.offset(), list, name)
   }
@@ -82,6 +88,7 @@ pub fn key_value(member: json.Node) -> KeyValue fails json.Error {
 
 pub fn set_entry(node: json.Node) -> KeyValue fails json.Error {
   claim if succeeds { result == key_value(node) }
+  claim if succeeds and node.is_parsed() { is_scalar(node) }
 
   if node.value() is not :text(_) | :number(_) | :bool(_) {
     fail node.error("must be a string, a number or a boolean, as its list is a set")

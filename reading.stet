@@ -5,16 +5,17 @@ part proofs/reading
 import json
 import json/grammar
 import ./declaration { Declaration }
-import ./defaults { completed_json, default_of }
+import ./defaults { completed_json, default_of, default_spelling }
 import ./faults { fault_in }
 import ./fields { FieldPath, Step, Value, spell_path }
 import ./json_text {
-  is_declared_by, is_value_at, is_whole_text, key_at, normalized, offset_of, position_of,
+  is_declared_by, is_scalar, is_spelled, is_value_at, is_whole_text, key_at, normalized, offset_of,
+  position_of,
 }
 import ./keys { KeyedList, keyed_list_at, list_for, set_entry, step_to }
 import ./places { is_at_any }
 import ./rules { Rules }
-import ./spelling { spell_value }
+import ./spelling { KeyValue, spell_value, value_spelling, values_are_spelled_apart }
 
 pub fn read_declaration(text: Str, rules: Rules, max_path_bytes: Size) -> Declaration
     fails json.Error {
@@ -30,7 +31,12 @@ pub fn read_declaration(text: Str, rules: Rules, max_path_bytes: Size) -> Declar
 
   proof mark_is_no_surrogate(text)
   var reader = Reader { rules, max_path_bytes }
+  spec empty = reader.declaration
   reader.read_members(document.root())
+  proof if reader.is_at(document.root()) {
+    read_to_the_end(reader, document.root(), member_count(document.root()), empty)
+  }
+
   reader.declaration
 }
 
@@ -47,10 +53,10 @@ type Reader {
   claim @path_bytes == @declaration.path_bytes() and @path_bytes <= @max_path_bytes
 
 fn Reader.read_members(edit self, object: json.Node) fails json.Error {
-  spec is_on_track = (old self).is_entering(object)
+  spec is_on_track = (old self).is_entering(object) and not (old @rules).is_whole_at(old @path)
 
   claim if succeeds { @is_back_at(old self) }
-  claim if succeeds and is_on_track { @has_read_inside(object, old @declaration) }
+  claim if succeeds and is_on_track { @has_read(object, member_count(object), old @declaration) }
 
   spec var count = 0
   for member in object.entries() {
@@ -65,13 +71,12 @@ fn Reader.read_members(edit self, object: json.Node) fails json.Error {
     _ = @path.pop()
     spec count += 1
   }
-
-  proof if is_on_track { read_to_the_end(self, object, count, old @declaration) }
 }
 
 fn Reader.read_items(edit self, list: json.Node, keyed: KeyedList) fails json.Error {
-  spec is_on_track =
-    (old self).is_entering(list) and list_for(old @rules.keyed_lists, old @path) == keyed
+  spec is_on_track = (old self).is_entering(list)
+    and (old self).has_no_defaults()
+    and list_for(old @rules.keyed_lists, old @path) == keyed
 
   claim if succeeds { @is_back_at(old self) }
   claim if succeeds and is_on_track { @has_read_inside(list, old @declaration) }
@@ -92,7 +97,9 @@ fn Reader.read_items(edit self, list: json.Node, keyed: KeyedList) fails json.Er
 }
 
 fn Reader.read_item(edit self, item: json.Node, keyed: KeyedList) fails json.Error {
-  spec is_on_track = (old self).is_at(item) and (old @rules).list_around(old @path) == keyed
+  spec is_on_track = (old self).is_at(item)
+    and json.is_object_at(item.document_text(), item.offset())
+    and (old @rules).list_around(old @path) == keyed
 
   claim if succeeds { @is_back_at(old self) }
   claim if succeeds { not (old @declaration).values.has(@path) }
@@ -100,16 +107,26 @@ fn Reader.read_item(edit self, item: json.Node, keyed: KeyedList) fails json.Err
 
   if is_at_any(@rules.whole_objects, @path) {
     @declare(item, :whole(json.normalize(completed_json(keyed, item))))
+    proof nothing_to_read(self, item)
   } else {
     @declare(item, :object)
+    spec entered = @declaration
     @read_members(item)
+    spec written = self
     @declare_defaults(item, keyed)
+    proof if is_on_track { defaults_complete_item(written, self, item, keyed, entered) }
   }
 }
 
 // Declares each of an item's defaults that wasn't among its members.
 fn Reader.declare_defaults(edit self, item: json.Node, keyed: KeyedList) fails json.Error {
-  for name in keyed.key {
+  claim if succeeds { @is_back_at(old self) }
+  claim if succeeds { @has_filled_in(keyed, keyed.key, old @declaration) }
+
+  for done, name in keyed.key {
+    invariant @is_back_at(old self)
+    invariant @has_filled_in(keyed, keyed.key[..done], old @declaration)
+
     value = default_of(keyed, name) else continue
     @path.push(:member(name))
     if not @declaration.values.has(@path) { @declare(item.at(name), :whole(spell_value(value))) }
@@ -118,7 +135,9 @@ fn Reader.declare_defaults(edit self, item: json.Node, keyed: KeyedList) fails j
 }
 
 fn Reader.read_entries(edit self, set: json.Node) fails json.Error {
-  spec is_on_track = (old self).is_entering(set) and (old @rules).has_set_at(old @path)
+  spec is_on_track = (old self).is_entering(set)
+    and (old self).has_no_defaults()
+    and (old @rules).has_set_at(old @path)
 
   claim if succeeds { @is_back_at(old self) }
   claim if succeeds and is_on_track { @has_read_inside(set, old @declaration) }
@@ -130,8 +149,15 @@ fn Reader.read_entries(edit self, set: json.Node) fails json.Error {
     invariant if is_on_track { @has_read(set, count, old @declaration) }
 
     entry = set_entry(node)
+    prove every other: KeyValue {
+      if value_spelling(other) == value_spelling(entry) { other == entry }
+    } by {
+      values_are_spelled_apart(other, entry)
+    }
+
     @path.push(:entry(entry))
     @declare(node, :whole(spell_value(entry)))
+    proof nothing_to_read(self, node)
     _ = @path.pop()
     spec count += 1
   }
@@ -140,13 +166,17 @@ fn Reader.read_entries(edit self, set: json.Node) fails json.Error {
 }
 
 fn Reader.read_field(edit self, node: json.Node) fails json.Error {
+  spec is_on_track = (old self).is_at(node) and (old @path).last() is some(:member(_))
+
   claim if succeeds { @is_back_at(old self) }
   claim if succeeds { not (old @declaration).values.has(@path) }
-  claim if succeeds and (old self).is_at(node) { @has_read_all(node, old @declaration) }
+  claim if succeeds and is_on_track { @has_read_all(node, old @declaration) }
 
   if node.value() is :object(_) and not is_at_any(@rules.whole_objects, @path) {
     @declare(node, :object)
+    spec entered = @declaration
     @read_members(node)
+    proof if is_on_track { read_to_the_end(self, node, member_count(node), entered) }
   } else if node.value() is :list(_) and keyed_list_at(@rules.keyed_lists, @path) is some(keyed) {
     @declare(node, :keyed_list)
     @read_items(node, keyed)

@@ -66,6 +66,13 @@ pub proof fn keys_are_spelled_apart(a: [KeyMember], b: [KeyMember]) {
   if key_spelling(a) == key_spelling(b) { key_ends_clearly(a, [], b, []) }
 }
 
+// No two values are spelled alike.
+pub proof fn values_are_spelled_apart(a: KeyValue, b: KeyValue) {
+  claim (value_spelling(a) == value_spelling(b)) == (a == b)
+
+  if value_spelling(a) == value_spelling(b) { value_ends_clearly(a, [']'], b, [']']) }
+}
+
 // The claims are written in terms of these definitions.
 
 pub spec fn is_word_byte(byte: u8) -> Bool { byte is 'a'..='z' | 'A'..='Z' | '0'..='9' | '_' | '-' }

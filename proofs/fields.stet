@@ -21,7 +21,10 @@ proof fn steps_from_back(path: [Step]) {
 // A path's spelling shows whether a dot was left off its front.
 proof fn path_from_steps(path: [Step]) {
   claim (path_spelling(path).size == 0) == (path.size == 0)
-  claim if path.size > 0 { (path_spelling(path)[0] == '[') == (path[0] is :item(_)) }
+  claim if path.size > 0 {
+    (path_spelling(path)[0] == '[') == (path[0] is not :member(_))
+  }
+
   claim steps_spelling(path)
     == if path.first() is some(:member(_)) {
       ['.'] + path_spelling(path)
@@ -43,6 +46,14 @@ proof fn step_ends_clearly(a: Step, after_a: [u8], b: Step, after_b: [u8]) {
   if a is :member(x) and b is :member(y) { spelling.name_ends_clearly(x, after_a, y, after_b) }
 
   if a is :item(x) and b is :item(y) { spelling.key_text_ends_clearly(x, after_a, y, after_b) }
+
+  if a is :entry(x) and b is :entry(y) {
+    spelling.value_ends_clearly(x, [']'] + after_a, y, [']'] + after_b)
+  }
+
+  // An entry starts with an equals sign, and a key doesn't.
+  if a is :item(key) { spelling.key_starts_clearly(key) }
+  if b is :item(key) { spelling.key_starts_clearly(key) }
 }
 
 proof fn steps_are_spelled_apart(a: [Step], b: [Step]) {

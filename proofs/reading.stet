@@ -82,8 +82,50 @@ spec fn Reader.has_read_all(self, node: json.Node, before: Declaration) -> Bool 
   }
 }
 
+// Whether it has added the defaults of those of `names` that were missing, and changed nothing
+// else.
+spec fn Reader.has_filled_in(self, list: KeyedList, names: [Text], before: Declaration) -> Bool {
+  every path: FieldPath {
+    if is_within(path, @path)
+        and path.size == @path.size + 1
+        and path[@path.size] is :member(name)
+        and names.has(name)
+        and not before.values.has(path) {
+      is_spelled(@declaration.values.get(path), default_spelling(list, name))
+    } else {
+      @declaration.values.get(path) == before.values.get(path)
+    }
+  }
+}
+
+// Whether no default is a field directly inside the value that's being read.
+spec fn Reader.has_no_defaults(self) -> Bool {
+  @rules.list_around(@path) is none or @rules.is_whole_at(@path)
+}
+
+spec fn member_count(object: json.Node) -> Int {
+  json.name_offsets(object.document_text(), object.offset()).size
+}
+
+// If a step leads nowhere, neither does a path that goes through it.
+proof fn leads_nowhere(text: [u8], rules: Rules, outer: [Step], at: Int, path: [Step]) {
+  require offset_of(text, rules, outer) == at, is_within(path, outer), path.size > outer.size
+  require position_of(text, rules, outer, at, path[outer.size]) is none
+  claim offset_of(text, rules, path) is none
+  claim path.size == outer.size + 1 or offset_of(text, rules, path[..path.size - 1]) is none
+
+  if path.size > outer.size + 1 { leads_nowhere(text, rules, outer, at, path[..path.size - 1]) }
+}
+
+// Whether this path goes into `node` by a step that the text doesn't have.
+spec fn Reader.is_unwritten(self, node: json.Node, path: [Step]) -> Bool {
+  is_within(path, @path)
+    and path.size > @path.size
+    and position_of(node.document_text(), @rules, @path, node.offset(), path[@path.size]) is none
+}
+
 proof fn read_to_the_end(reader: Reader, node: json.Node, count: Int, before: Declaration) {
-  require reader.is_at(node), reader.has_read(node, count, before)
+  require reader.is_at(node), reader.has_read(node, count, before), reader.has_no_defaults()
   require every step: Step {
     if position_of(node.document_text(), reader.rules, reader.path, node.offset(), step)
         is some(position) {
@@ -93,24 +135,48 @@ proof fn read_to_the_end(reader: Reader, node: json.Node, count: Int, before: De
 
   claim reader.has_read_inside(node, before)
 
-  // If a step leads nowhere, neither does a path that goes through it.
   spec text = node.document_text()
   prove every path: FieldPath {
-    if is_within(path, reader.path)
-        and path.size > reader.path.size
-        and position_of(text, reader.rules, reader.path, node.offset(), path[reader.path.size])
-          is none {
-      offset_of(text, reader.rules, path) is none
+    if reader.is_unwritten(node, path) { is_value_at(text, reader.rules, path, none) }
+  } by {
+    leads_nowhere(text, reader.rules, reader.path, node.offset(), path)
+  }
+}
+
+// An item's fields are its members, and then the defaults that it leaves out.
+proof fn defaults_complete_item(
+  written: Reader,
+  filled: Reader,
+  item: json.Node,
+  list: KeyedList,
+  before: Declaration,
+) {
+  require written.is_at(item), json.is_object_at(item.document_text(), item.offset())
+  require written.rules.list_around(written.path) == list,
+    not written.rules.is_whole_at(written.path)
+  require written.has_read(item, member_count(item), before)
+  require filled.is_back_at(written), filled.has_filled_in(list, list.key, written.declaration)
+  claim filled.has_read_inside(item, before)
+
+  spec text = item.document_text()
+  prove every path: FieldPath {
+    if written.is_unwritten(item, path) {
+      is_value_at(text, written.rules, path, filled.declaration.values.get(path))
     }
+  } by {
+    leads_nowhere(text, written.rules, written.path, item.offset(), path)
   }
 }
 
 // A value that's owned whole has no fields inside it.
 proof fn nothing_to_read(reader: Reader, node: json.Node) {
   claim if reader.is_entering(node)
-      and not json.is_object_at(node.document_text(), node.offset())
+      and reader.has_no_defaults()
+      and (not json.is_object_at(node.document_text(), node.offset())
+        or reader.rules.is_whole_at(reader.path))
       and (not json.is_list_at(node.document_text(), node.offset())
-        or list_for(reader.rules.keyed_lists, reader.path) is none) {
+        or (list_for(reader.rules.keyed_lists, reader.path) is none
+          and not reader.rules.has_set_at(reader.path))) {
     reader.has_read_inside(node, reader.declaration)
   } by {
     read_to_the_end(reader, node, 0, reader.declaration)

@@ -5,7 +5,7 @@ part of spelling
 
 pub spec fn ends_word(rest: [u8]) -> Bool { rest.size == 0 or not is_word_byte(rest[0]) }
 
-spec fn ends_value(rest: [u8]) -> Bool { rest.size > 0 and rest[0] is ',' | ']' }
+pub spec fn ends_value(rest: [u8]) -> Bool { rest.size > 0 and rest[0] is ',' | ']' }
 
 proof fn quoted_ends_clearly(a: [u8], after_a: [u8], b: [u8], after_b: [u8]) {
   require json.quoted(a) + after_a == json.quoted(b) + after_b
@@ -35,7 +35,7 @@ pub proof fn name_ends_clearly(a: [u8], after_a: [u8], b: [u8], after_b: [u8]) {
   if not is_word(a) { quoted_ends_clearly(a, after_a, b, after_b) }
 }
 
-proof fn value_ends_clearly(a: KeyValue, after_a: [u8], b: KeyValue, after_b: [u8]) {
+pub proof fn value_ends_clearly(a: KeyValue, after_a: [u8], b: KeyValue, after_b: [u8]) {
   require value_spelling(a) + after_a == value_spelling(b) + after_b
   require ends_value(after_a), ends_value(after_b)
   claim a == b and after_a == after_b
@@ -94,5 +94,18 @@ pub proof fn key_text_ends_clearly(a: Key, after_a: [u8], b: Key, after_b: [u8])
     }
   } by {
     key_ends_clearly(of_a, after_a, of_b, after_b)
+  }
+}
+
+pub proof fn key_starts_clearly(key: Key) {
+  claim key.text.size == 0 or key.text[0] != '='
+
+  prove every members: List<KeyMember> {
+    if members.size > 0 {
+      key_spelling(members).size > 0 and key_spelling(members)[0] != '='
+    }
+  } by {
+    key_from_front(members)
+    name_starts_clearly(members[0].name)
   }
 }
