@@ -40,3 +40,10 @@ pub fn Declaration.rules_out(self, path: [Step], value: Value) -> Bool {
 pub spec fn Declaration.path_bytes(self) -> Int {
   @values.keys().sum(path => path_spelling(path).size)
 }
+
+// Whether something around this path is declared as a kind of value that the path can't go through.
+pub spec fn Declaration.has_no_room_for(self, path: [Step]) -> Bool {
+  any depth in 1..path.size {
+    @values.get(path[..depth]) is some(declared) and declared != path[depth].container()
+  }
+}

@@ -16,7 +16,7 @@ import ./defaults
 import ./fields { FieldPath, path_spelling, spell_path }
 import ./json_text { is_declared_by }
 import ./keys
-import ./ownership { Blocked, Field, Table, lists_owners }
+import ./ownership { Blocked, Field, Table, entries_stay, lists_owners, nothing_is_blended }
 import ./places
 import ./reading { read_declaration }
 import ./restoring { fits, read_record, restore_table }
@@ -25,6 +25,7 @@ import ./writing { record_json, write_record }
 
 // A JSON object, and the owners of each of its fields.
 pub type SharedRecord { rules: Rules, table: Table }
+  claim @table.obeys(@rules)
 
 // Where a rule applies, as in ["containers", "ports"]. It has the names of the members that lead
 // there, where "*" stands for any one, and passes through keyed items. It can't be empty.
@@ -189,6 +190,13 @@ pub fn SharedRecord.submit(
       and result.table.keeps_order(@table, writer, declared)
   }
 
+  // Another writer's entry stays in its set, unless another kind of value is forced around it. And
+  // an object that's owned whole is never a blend.
+  claim if succeeds and read_declaration(declaration, @rules, max_path_bytes) returns declared {
+    result.table.keeps_others_entries(@table, writer, declared, force)
+      and result.table.blends_nothing_whole(@table, writer, declared, @rules)
+  }
+
   // A declaration that's already in effect is accepted, and changes nothing.
   claim if not writer.is_empty()
       and read_declaration(declaration, @rules, max_path_bytes) returns declared {
@@ -202,6 +210,8 @@ pub fn SharedRecord.submit(
     fail @describe(blocked, writer)
   }
 
+  proof entries_stay(@table, table, writer, declared, force, @rules)
+  proof nothing_is_blended(@table, table, writer, declared, @rules)
   SharedRecord { rules: copy @rules, table }
 }
 

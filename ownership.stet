@@ -4,6 +4,7 @@ part proofs/ownership
 
 import ./declaration { Declaration }
 import ./fields { FieldPath, Step, Value, path_spelling }
+import ./rules { Rules }
 
 pub data Field { value: Value, owners: Set<Text> }
 
@@ -289,6 +290,47 @@ pub spec fn Table.keeps_others_fields(self, earlier: Table, writer: Str) -> Bool
   every path, field in earlier.fields {
     every owner in field.owners {
       owner == writer or (@owns(owner, path) and @value_at(path) == field.value)
+    }
+  }
+}
+
+pub spec fn Table.obeys(self, rules: Rules) -> Bool {
+  every path, field in @fields { rules.allows(path, field.value) }
+}
+
+// Whether everyone but `writer` still has their entries, except where force left no room for one.
+pub spec fn Table.keeps_others_entries(
+  self,
+  earlier: Table,
+  writer: Str,
+  declaration: Declaration,
+  force: Bool,
+) -> Bool {
+  every path, field in earlier.fields {
+    if path.last() is some(:entry(_)) and not (force and declaration.has_no_room_for(path)) {
+      every owner in field.owners { owner == writer or @owns(owner, path) }
+    }
+  }
+}
+
+// Whether no object that's owned whole has fields inside it, and each of its owners has either just
+// declared its value, or owned that value already.
+pub spec fn Table.blends_nothing_whole(
+  self,
+  earlier: Table,
+  writer: Str,
+  declaration: Declaration,
+  rules: Rules,
+) -> Bool {
+  every path, field in @fields {
+    if rules.is_whole_at(path) {
+      field.value != :object and every owner in field.owners {
+        if owner == writer {
+          declaration.values.get(path) == field.value
+        } else {
+          earlier.owns(owner, path) and earlier.value_at(path) == field.value
+        }
+      }
     }
   }
 }

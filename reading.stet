@@ -20,6 +20,10 @@ import ./spelling { KeyValue, spell_value, value_spelling, values_are_spelled_ap
 pub fn read_declaration(text: Str, rules: Rules, max_path_bytes: Size) -> Declaration
     fails json.Error {
   claim if succeeds { is_declared_by(result, text, rules) }
+  claim if succeeds {
+    every path, value in result.values { rules.allows(path, value) }
+  }
+
   claim if succeeds { result.path_bytes() <= max_path_bytes }
 
   // Unlike `parse`, this refuses what's over 100 levels deep.
