@@ -37,20 +37,71 @@ demo/main.stet is a longer example.
 
 | Call | What it returns |
 |-|-|
-| `SharedRecord.new(keyed_lists)` | An empty record. To adopt an existing one, submit it under some writer's name. |
+| `SharedRecord.new(keyed_lists, sets, whole_objects)` | An empty record with these rules, each of which may be left out. To adopt an existing one, submit it under some writer's name. |
 | `submit(writer, declaration, force, max_path_bytes)` | The updated SharedRecord. The old one is left alone, so a dry run just drops the result. |
 | `record()` | The record, as JSON. |
 | `ownership()` | A Map from each field's path to its owners, which `json.encode` can save. |
 | `owned_by(writer)` | The part of the record that a writer owns, as JSON, to edit and submit again. |
-| `SharedRecord.restore(record, ownership, keyed_lists)` | The SharedRecord that those came from. |
+| `SharedRecord.restore(record, ownership, keyed_lists, sets, whole_objects)` | The SharedRecord that those came from, given the same rules. |
 
 `submit` fails with `Conflicts`, whose `fields` have the `path` and `owners` of all that force would take. It fails with `json.Error` for an invalid declaration, whose `public_message()` says where and why, and with `UnnamedWriter` for an empty name. `restore` fails with `Mismatch` if the ownership doesn't fit the record.
 
 A SharedRecord is a plain value, and the package does no I/O. If writers run at the same time, put your load, submit and save under one lock or transaction.
 
+## Sets, whole objects and defaults
+```stet
+import acme/fieldowners { Conflicts, KeyedList, Place, SharedRecord }
+
+fn main() {
+  keyed_lists = [
+    KeyedList { at: ["volumes"], key: ["name"] },
+    KeyedList { at: ["ports"], key: ["port", "protocol"], defaults: [("protocol", :text("TCP"))] },
+  ]
+  sets: List<Place> = [["finalizers"]]
+  whole_objects: List<Place> = [["volumes"]]
+  empty = SharedRecord.new(keyed_lists, sets, whole_objects)
+
+  // Each tool keeps its own entry in a set.
+  both = empty
+    .submit("backup", `{"finalizers": ["backup"]}`)
+    .submit("mesh", `{"finalizers": ["mesh"]}`)
+  Console.print(both.record())  // {"finalizers":["backup","mesh"]}
+  Console.print(both.submit("mesh", `{}`).record())  // {"finalizers":["backup"]}
+
+  // A volume is owned whole, so two sources for it conflict.
+  anns = empty.submit("ann", `{"volumes": [{"name": "data", "emptyDir": {}}]}`)
+  _ = anns.submit("bot", `{"volumes": [{"name": "data", "claim": "fast"}]}`) catch Conflicts(found) {
+    Console.print("{found}")  // volumes[name="data"] is owned by ann
+  }
+
+  // A port with no protocol gets the default.
+  dns = empty.submit("ann", `{"ports": [{"port": 53}]}`)
+  Console.print(dns.record())  // {"ports":[{"port":53,"protocol":"TCP"}]}
+}
+```
+
+A `Place` names the members that lead to a value, as a `KeyedList`'s `at` does. It passes through keyed items, and `"*"` stands for any one member.
+
+A default is `:text("TCP")`, `:number("80")` or `:bool(true)`. An item that leaves the member out is read as though it ended with it, so the member is in the record and the writer owns it. A null there is still refused. An empty place, or a default for a member that isn't in the key, panics.
+
+### Moving a saved record to new rules
+`restore` refuses a saved ownership under rules that give the record other paths. So restore it under its old rules, submit each writer's part to a new record, and save that:
+
+```stet
+before = SharedRecord.restore(record, ownership, old_keyed_lists)
+var after = SharedRecord.new(keyed_lists, sets, whole_objects)
+for writer in Set.of(before.ownership().values().flat_map(owners => owners)) {
+  after = after.submit(writer, before.owned_by(writer))
+}
+```
+
+Members, items and entries come in the order that they're submitted, which may not be their old one. A part is invalid if its items lack a new key or share one, or if a new set has a repeat or another kind of entry. Parts conflict if writers had different pieces of an object or a list that's now owned whole. Forcing would drop the others' pieces, so edit those parts by hand, until each has the same value there or leaves it out.
+
 ## What counts as a field
 - **Each member of an object,** such as `limits.cpu`. A name that isn't a plain word is quoted, as in `labels."app.io/name"`. The object is a field too, which everyone who declares it shares.
 - **Each item of a keyed list,** such as `containers[name="web"]`, and each of its members. `KeyedList { at: ["containers", "ports"], key: ["port", "protocol"] }` keys the ports of every container by two members. In `at`, `"*"` stands for any one member. Each item has to be an object with a different key, made of strings, numbers or booleans. Items keep their places, and new ones go at the end, so don't key a list whose order matters.
+- **Each entry of a set,** such as `finalizers[="backup"]` or `open[=80]`. The set is a field too, even when it's empty. Entries have to be different strings, numbers or booleans. They keep their places, and new ones go at the end. A list that also matches a `KeyedList` is keyed.
+- **An object that's owned whole is one field,** and comes back with its members sorted by name. No rule applies inside it. If its place is a keyed list's, each item is one field, which still needs its key. Any other value there, including a set, is unaffected.
 - **Any other list is one field,** and so is a null, which is an ordinary value and not a deletion.
 
 Values are compared by meaning and stored in one spelling, so `1.0` agrees with `1` and comes back as `1`. No number is rounded, but an integer of over 21 digits comes back with an exponent, as in `1e+21`, which many readers round or refuse. So make such an id a string. A declaration may be 100 levels deep.
@@ -67,15 +118,17 @@ These are proved of the calls above, for every call that returns. That none of t
 - An accepted declaration is all in the record, and its writer owns that and nothing else.
 - Even by force, other writers lose only the fields that get a different value, and what was inside those.
 - A field that's left out keeps its value while another writer owns it, unless something around it is replaced by force. With no other owner, it's removed.
+- Another writer's entry stays in its set, and stays theirs, unless another kind of value is forced over the set or over something around it.
+- An object that's owned whole has no fields inside it. After each submission, every owner of it has either just declared that value, or owned that same value before. So it's never a blend.
 - The fields that stay keep their order, and new ones go after them.
 - Submitting an accepted declaration again, with the same limit, succeeds, and `record()` and `ownership()` return what they did.
 - Every field has an owner, and its owners own everything around it.
 
-**What goes in** (json_text.stet, keys.stet and spelling.stet)
-- A declaration that's accepted has a field for each member and keyed item of its JSON text, with the value that the text has there, and no other fields.
+**What goes in** (json_text.stet, rules.stet, keys.stet, defaults.stet and spelling.stet)
+- A declaration that's accepted has a field for each member, keyed item and set entry of its JSON text that isn't inside something owned whole, with the value that the text has there. Its only other fields are the defaults that its items leave out. An item that's owned whole has those in its value.
 - Its paths add up to no more than `max_path_bytes`.
-- A list is keyed by the first `KeyedList` that matches it.
-- Two items of a list are the same item exactly when every member of their keys is equal. Strings are compared exactly, and a string never equals a number or a boolean.
+- A list is keyed by the first `KeyedList` that matches it. If none does, it's a set exactly when it's at a set's place.
+- Two items of a list are the same item exactly when every member of their keys is equal, once defaults are filled in. Two entries are the same exactly when they're equal. Strings are compared exactly, and a string never equals a number or a boolean.
 
 **What comes out** (fields.stet, writing.stet and restoring.stet)
 - No two paths are spelled alike.
@@ -85,8 +138,9 @@ These are proved of the calls above, for every call that returns. That none of t
 
 **Where the proofs stop**
 - Two numbers, or two values that are owned whole, count as equal when `json.normalize` spells them alike. That this means the same value is only tested. That a number in a key has only digits, signs, a point and an "e" is checked on every call.
-- Which JSON is refused, and what the error says, is only tested. That includes refusing two items with one key, and accepting a valid declaration that's within the limit. Also only tested are the defaults of `force` and `max_path_bytes`, the path and problem in a `Mismatch`, and the wording of messages.
-- It's only tested that a declaration's new fields are in the order of its text, and that an item keeps its key through later submissions.
+- Which JSON is refused, and what the error says, is only tested. That includes refusing two items with one key or two equal entries, and accepting a valid declaration that's within the limit. Also only tested are the defaults of `force` and `max_path_bytes`, the path and problem in a `Mismatch`, and the wording of messages.
+- It's only tested that leaving out a default and writing it out give the same values, and so the same owners and conflicts.
+- It's only tested that a declaration's new fields are in the order of its text, with an item's defaults last, and that an item keeps its key through later submissions.
 - It's only tested that `record()` is valid JSON which reads back as the same fields. So the same goes for `restore` accepting what was saved, and for `owned_by` being safe to submit again.
 
-Besides examples, the tests run generated submissions from three writers against a plain model, with names and keys that are easily confused (tests/model.tests). They also try every short string of awkward characters as a key and as a name, and every ownership of a small record by two writers.
+Besides examples, the tests run generated submissions from three writers against a plain model, with names and keys that are easily confused, under each mix of the rules (tests/model.tests). They also try every short string of awkward characters as a key, an entry and a name, and every ownership of a small record by two writers.
