@@ -129,6 +129,8 @@ fn Reader.declare_defaults(edit self, item: json.Node, keyed: KeyedList) fails j
 
   for done, name in keyed.key {
     invariant @is_back_at(old self)
+
+    // Only the members so far have been filled in.
     invariant @has_filled_in(keyed, keyed.key[..done], old @declaration)
 
     value = default_of(keyed, name) else continue
@@ -153,6 +155,8 @@ fn Reader.read_entries(edit self, set: json.Node) fails json.Error {
     invariant if is_on_track { @has_read(set, count, old @declaration) }
 
     entry = set_entry(node)
+
+    // The claims find an entry by its spelling, which no other entry has.
     prove every other: KeyValue {
       if value_spelling(other) == value_spelling(entry) { other == entry }
     } by {

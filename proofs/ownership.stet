@@ -76,12 +76,6 @@ pub proof fn entries_stay(
   require after.takes_only_overwritten(before, writer, declaration)
   require force or after.keeps_others_fields(before, writer)
   claim after.keeps_others_entries(before, writer, declaration, force)
-
-  prove every path, _ in before.fields {
-    if path.last() is some(:entry(_)) and not declaration.has_no_room_for(path) {
-      not before.is_overwritten(path, declaration)
-    }
-  }
 }
 
 pub proof fn nothing_is_blended(

@@ -100,6 +100,7 @@ pub proof fn key_text_ends_clearly(a: Key, after_a: [u8], b: Key, after_b: [u8])
 pub proof fn key_starts_clearly(key: Key) {
   claim key.text.size == 0 or key.text[0] != '='
 
+  // A key starts with a name, which starts with a quote or a word's byte.
   prove every members: List<KeyMember> {
     if members.size > 0 {
       key_spelling(members).size > 0 and key_spelling(members)[0] != '='
