@@ -1,7 +1,7 @@
 # Notes
 
 ## Open questions
-None.
+- What stops a new item from going just ahead of the item that follows it? The ticket only says "or as near there as it can". It's taken to be the writer's declared order of the items that it alone owns, new ones included, since otherwise submitting again would move them (rule 6). So if the record is [a, x, s], where `a` is mine alone and `s` is shared, my [n, s, a] leaves [n, a, x, s].
 
 ## What must always hold
 1. Nobody changes or removes my field, or takes it from me, unless they force it.
@@ -16,11 +16,15 @@ None.
 10. My entry stays in a set until I leave it out, whatever entries others add or drop, even by force. Only forcing another kind of value over the set, or over something around it, takes it from me.
 11. An object that's owned whole always equals what each of its owners last had accepted for it. It's never a blend.
 12. Leaving out a key's default and writing it out give the same fields, values, owners and conflicts.
+13. Once my submission is accepted, the items of a keyed list that I alone own are in the order that I declared. So a list that only I write is in exactly that order.
+14. Items that other writers still own keep their order among themselves, whatever I submit.
 
 ## Other rules
 - A writer that shares a field can't change it unforced, any more than a stranger can.
 - A field that was taken by force doesn't go back to its old owner or value when the new owner lets go.
-- Nobody owns the order of a keyed list or a set, so it never conflicts.
+- The order of a keyed list or a set never conflicts.
+- Whether I alone own an item is judged after my submission. So a whole item that I take by force trades places with my others, and isn't new.
+- If two new items can't both go just ahead of the items that follow them, the one that's declared later does. So if others own [s, t], my [m, t, n, s] leaves [m, n, s, t].
 - Forcing another kind of value over an object, a keyed list or a set removes what was inside. Without force, each such field of another writer's is a conflict.
 - An object, a keyed list or a set stays, even when it's empty, for as long as someone owns it.
 - A string in a key is compared exactly, so case, spaces and Unicode's different forms of one letter all matter.
