@@ -130,6 +130,8 @@ pub fn SharedRecord.restore(
 // The declaration is a JSON object with all of the fields that the writer cares about. The writer
 // lets go of any that it leaves out, and a field is removed when its last owner lets go.
 //
+// In each keyed list, the items that the writer alone owns trade places to take its declared order.
+//
 // It fails with Conflicts if it would change another writer's field, unless `force` is set. Then
 // the other writers lose just those fields. It fails with json.Error if the declaration is invalid,
 // or if its fields' paths add up to more than `max_path_bytes`.
@@ -178,8 +180,8 @@ pub fn SharedRecord.submit(
   claim if fails Conflicts(refusal) { is_ascending(refusal.fields.map(conflict => conflict.path)) }
 
   // The writer gets what it declared, which is within the limit. Others lose only what that
-  // overwrites, a field that's left out goes only with its last owner, and new fields go last.
-  // ownership.stet defines these.
+  // overwrites, and a field that's left out goes only with its last owner. The writer's own items
+  // are in their declared order, and other new fields go last. ownership.stet defines these.
   claim if succeeds {
     read_declaration(declaration, @rules, max_path_bytes) returns declared
       and is_declared_by(declared, declaration, @rules)
@@ -187,6 +189,7 @@ pub fn SharedRecord.submit(
       and result.table.follows(writer, declared)
       and result.table.takes_only_overwritten(@table, writer, declared)
       and result.table.drops_only_abandoned(@table, writer, declared)
+      and result.table.orders_own_items(writer, declared)
       and result.table.keeps_order(@table, writer, declared)
   }
 
@@ -197,10 +200,15 @@ pub fn SharedRecord.submit(
       and result.table.blends_nothing_whole(@table, writer, declared, @rules)
   }
 
-  // A declaration that's already in effect is accepted, and changes nothing.
+  // A declaration whose fields are in effect already is accepted, and changes at most their order.
+  // If that's in effect too, it changes nothing.
   claim if not writer.is_empty()
       and read_declaration(declaration, @rules, max_path_bytes) returns declared {
-    if @table.follows(writer, declared) { succeeds and result.is_same_as(self) }
+    if @table.follows(writer, declared) {
+      succeeds
+        and result.table.fields == @table.fields
+        and if @table.orders_own_items(writer, declared) { result.is_same_as(self) }
+    }
   }
 
   if writer.is_empty() { fail UnnamedWriter {} }
@@ -238,7 +246,8 @@ fn SharedRecord.conflict_at(self, path: FieldPath, writer: Str) -> Conflict {
   Conflict { path: spell_path(path), owners: others.sorted() }
 }
 
-// Returns the record as JSON. Members and keyed items are in the order that they were added.
+// Returns the record as JSON. Members and entries are in the order that they were added, and keyed
+// items are where `submit` put them.
 pub fn SharedRecord.record(self) -> Text {
   claim result == record_json(@table.fields.entry_list(), none)
 

@@ -1,6 +1,6 @@
 // The rules of ownership, on a record that has been taken apart into fields.
 
-part proofs/ownership
+part ordering, proofs/ownership
 
 import ./declaration { Declaration }
 import ./fields { FieldPath, Step, Value, path_spelling }
@@ -8,7 +8,7 @@ import ./rules { Rules }
 
 pub data Field { value: Value, owners: Set<Text> }
 
-// The fields are in the order that they entered the record.
+// The fields that are directly inside each object or list are in the record's order.
 pub type Table { pub readonly fields: Map<FieldPath, Field> }
   // Every field has an owner.
   claim every _, field in @fields { not field.owners.is_empty() }
@@ -73,11 +73,19 @@ pub fn Table.submit(self, writer: Str, declaration: Declaration, force: Bool) ->
   // A field that's left out stays as it is while another writer owns it, and otherwise goes.
   claim if succeeds { result.drops_only_abandoned(self, writer, declaration) }
 
-  // The fields that stay keep their order, and new ones follow in the order declared.
+  // The items that the writer alone owns are in their declared order.
+  claim if succeeds { result.orders_own_items(writer, declaration) }
+
+  // Apart from those, the fields that stay keep their order, and new ones follow as declared.
   claim if succeeds { result.keeps_order(self, writer, declaration) }
 
-  // A declaration that's already in effect is accepted, and changes nothing.
-  claim if @follows(writer, declaration) { succeeds and result.is_same_as(self) }
+  // A declaration whose fields are in effect already is accepted, and changes at most their order.
+  // If that's in effect too, it changes nothing.
+  claim if @follows(writer, declaration) {
+    succeeds
+      and result.fields == @fields
+      and if @orders_own_items(writer, declaration) { result.is_same_as(self) }
+  }
 
   if not force {
     paths = @conflicts(writer, declaration)
@@ -87,7 +95,7 @@ pub fn Table.submit(self, writer: Str, declaration: Declaration, force: Bool) ->
     }
   }
 
-  @overridden(writer, declaration)
+  @overridden(writer, declaration).reordered(writer, declaration)
 }
 
 // Returns the fields that this declaration would take from other writers.
@@ -113,7 +121,7 @@ fn Table.conflicts(self, writer: Str, declaration: Declaration) -> List<FieldPat
 fn Table.overridden(self, writer: Str, declaration: Declaration) -> Table {
   claim every path: FieldPath { @becomes(path, result.fields.get(path), writer, declaration) }
   claim if @follows(writer, declaration) { result.is_same_as(self) }
-  claim result.keeps_order(self, writer, declaration)
+  claim result.fields.keys() == @kept_then_new(writer, declaration)
 
   var fields = Map<FieldPath, Field>()
   spec var done = 0
@@ -349,11 +357,47 @@ pub spec fn Table.is_kept(self, path: [Step], writer: Str, declaration: Declarat
     or (@has_other_owner(path, writer) and not @is_overwritten(path, declaration))
 }
 
-// Whether the fields that stayed are in their earlier order, followed by the new ones as declared.
+// The fields that stay, in their order, and then the new ones as declared.
+pub spec fn Table.kept_then_new(self, writer: Str, declaration: Declaration) -> [FieldPath] {
+  @fields.keys().filter(path => @is_kept(path, writer, declaration))
+    + declaration.values.keys().filter(path => not @fields.has(path))
+}
+
+pub spec fn Table.precedes(self, first: [Step], second: [Step]) -> Bool {
+  @fields.position(first) is some(a) and @fields.position(second) is some(b) and a < b
+}
+
+// Whether this is an item of a keyed list, and nobody but `writer` owns it.
+pub spec fn Table.is_own_item(self, path: [Step], writer: Str) -> Bool {
+  path.last() is some(:item(_)) and not @has_other_owner(path, writer)
+}
+
+// Whether, in each keyed list, the items that `writer` alone owns are in their declared order.
+pub spec fn Table.orders_own_items(self, writer: Str, declaration: Declaration) -> Bool {
+  paths = declaration.values.keys()
+  every j, second in paths {
+    every i, first in paths {
+      if i < j
+          and @is_own_item(first, writer)
+          and @is_own_item(second, writer)
+          and first[..first.size - 1] == second[..second.size - 1] {
+        @precedes(first, second)
+      }
+    }
+  }
+}
+
+// Whether the fields that stayed are in their earlier order, followed by the new ones as declared,
+// apart from the items that `writer` alone owns.
 pub spec fn Table.keeps_order(self, earlier: Table, writer: Str, declaration: Declaration) -> Bool {
-  @fields.keys()
-    == earlier.fields.keys().filter(path => earlier.is_kept(path, writer, declaration))
-      + declaration.values.keys().filter(path => not earlier.fields.has(path))
+  paths = earlier.kept_then_new(writer, declaration)
+  every j, second in paths {
+    every i, first in paths {
+      if i < j and not @is_own_item(first, writer) and not @is_own_item(second, writer) {
+        @precedes(first, second)
+      }
+    }
+  }
 }
 
 // Whether both have the same fields in the same order, with the same values and owners.

@@ -30,9 +30,9 @@ test "an item and its key stay while anyone declares it" {
   expect config.submit("bot", `{}`).record() == `{"pods":[]}`
 }
 
-test "listing items in another order changes nothing" {
+test "listing another writer's items in another order changes nothing" {
   config = empty().submit("ann", `{"pods": [{"id": 1}, {"id": 2}]}`)
-  reordered = config.submit(each("ann", "bot"), `{"pods": [{"id": 2}, {"id": 1}]}`)
+  reordered = config.submit("bot", `{"pods": [{"id": 2}, {"id": 1}]}`)
   expect reordered.record() == config.record()
 }
 

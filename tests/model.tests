@@ -71,6 +71,29 @@ fn Node.ordered_like(self, earlier: Node) -> Node {
   Node { ..self, children: kept + @children.filter(now => earlier.child(now.label) is none) }
 }
 
+fn Node.is_item(self) -> Bool { @label.starts_with("[") and not @label.starts_with("[=") }
+
+// Returns this tree with each keyed list ordered for the writer who declared `mine`. `others` has
+// what the other writers declare here.
+fn Node.ordered_for(self, mine: Node, others: [Node]) -> Node {
+  own = mine.children
+    .filter(each => each.is_item() and others.all(other => other.child(each.label) is none))
+    .map(each => each.label)
+
+  var labels = @children.map(each => each.label), waiting = copy own
+  for edit label in labels {
+    if own.has(label) { label = waiting.remove(0) }
+  }
+
+  children = labels.map(label => {
+    child = @child(label) else panic("a label has no node")
+    declared = mine.child(label) else return copy child
+    child.ordered_for(declared, others.filter_map(other => other.child(label)))
+  })
+
+  Node { ..self, children }
+}
+
 data Model { record: Node, declared: Map<Text, Node> = Map() }
 
 // Returns the other writers who would lose each path.
@@ -93,7 +116,8 @@ fn Model.accept(edit self, writer: Str, declaration: Node) {
 
   var record = declaration
   for _, tree in @declared { record = record.joined(tree) }
-  @record = record.ordered_like(@record)
+  others = @declared.filter((name, _) => name != writer).values()
+  @record = record.ordered_like(@record).ordered_for(declaration, others)
 }
 
 fn Model.ownership(self) -> Map<Text, List<Text>> {

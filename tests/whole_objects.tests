@@ -34,7 +34,7 @@ test "each item of a keyed list may be owned whole" {
 
   forced = anns.submit("bot", bots, force: true)
   expect forced.record()
-    == `{"volumes":[{"claim":"fast","name":"data"},{"name":"certs","secret":"tls"}]}`
+    == `{"volumes":[{"name":"certs","secret":"tls"},{"claim":"fast","name":"data"}]}`
   expect rows(forced)
     == ["volumes: ann bot", `volumes[name="certs"]: bot`, `volumes[name="data"]: bot`]
   expect forced.owned_by("ann") == `{"volumes":[]}`
