@@ -131,6 +131,8 @@ pub fn SharedRecord.restore(
 // lets go of any that it leaves out, and a field is removed when its last owner lets go.
 //
 // In each keyed list, the items that the writer alone owns trade places to take its declared order.
+// Each new item then goes just ahead of the next one in the declaration, or as near there as that
+// order allows. If it's declared last, it goes last.
 //
 // It fails with Conflicts if it would change another writer's field, unless `force` is set. Then
 // the other writers lose just those fields. It fails with json.Error if the declaration is invalid,

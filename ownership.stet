@@ -95,7 +95,7 @@ pub fn Table.submit(self, writer: Str, declaration: Declaration, force: Bool) ->
     }
   }
 
-  @overridden(writer, declaration).reordered(writer, declaration)
+  @overridden(writer, declaration).reordered(self, writer, declaration)
 }
 
 // Returns the fields that this declaration would take from other writers.

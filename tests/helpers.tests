@@ -33,3 +33,32 @@ pub fn awkward_texts(length: Size) -> List<Text> {
   shorter = awkward_texts(length - 1)
   [Text("")] + `aA1 é.[]=,"\`.char_list().flat_map(first => shorter.map(rest => "{first}{rest}"))
 }
+
+// A plain, slow way to order a keyed list. `kept` is the list once the removed items are gone, and
+// `theirs` has the items that other writers still own.
+pub fn plain_order(kept: [Text], declared: [Text], theirs: [Text]) -> List<Text> {
+  mine = declared.filter(item => not theirs.has(item))
+  var list = copy kept, waiting = mine.filter(item => kept.has(item))
+  for edit item in list {
+    if mine.has(item) { item = waiting.remove(0) }
+  }
+
+  // A new item tries every place, and takes the nearest that leaves the writer's items in order.
+  for at, item in reverse declared {
+    if kept.has(item) { continue }
+    wanted = list.find_where(each => declared.get(at + 1) == each) else list.size
+    tries = List
+      .filled_by(list.size + 1, place => place)
+      .sorted_by(place => (place - wanted).abs())
+      .map(place => list[..place] + [item] + list[place..])
+
+    list = tries.first_where(tried => has_same_order(tried, mine)) else panic("no place will do")
+  }
+
+  list
+}
+
+// Whether the items that are in both lists are in the same order in each.
+pub fn has_same_order(a: [Text], b: [Text]) -> Bool {
+  a.filter(item => b.has(item)) == b.filter(item => a.has(item))
+}

@@ -15,7 +15,7 @@ test "items are matched by key, and their fields are owned one by one" {
   config = empty()
     .submit("ann", `{"pods": [{"id": 1, "image": "web"}, {"id": 2}]}`)
     .submit("bot", `{"pods": [{"id": 3}, {"cpu": 4, "id": 1.0}]}`)
-  expect config.record() == `{"pods":[{"id":1,"image":"web","cpu":4},{"id":2},{"id":3}]}`
+  expect config.record() == `{"pods":[{"id":3},{"id":1,"image":"web","cpu":4},{"id":2}]}`
   expect owners(config, "pods[id=1]") == "ann bot" and owners(config, "pods[id=2]") == "ann"
   expect owners(config, "pods[id=1].cpu") == "bot"
   expect conflicts(config, "bot", `{"pods": [{"id": 1, "image": "db"}]}`) == "pods[id=1].image: ann"

@@ -3,6 +3,7 @@
 
 import fieldowners { Conflicts, KeyDefault, KeyedList, Place, SharedRecord }
 import json
+import ./helpers { plain_order }
 
 // `label` is the node's part of its path, such as .a, [id=1] or [=1]. `kind` is "object", "list",
 // or the JSON of a value that's owned whole. `written` is what its writer submits, if that differs.
@@ -74,21 +75,22 @@ fn Node.ordered_like(self, earlier: Node) -> Node {
 fn Node.is_item(self) -> Bool { @label.starts_with("[") and not @label.starts_with("[=") }
 
 // Returns this tree with each keyed list ordered for the writer who declared `mine`. `others` has
-// what the other writers declare here.
-fn Node.ordered_for(self, mine: Node, others: [Node]) -> Node {
-  own = mine.children
-    .filter(each => each.is_item() and others.all(other => other.child(each.label) is none))
-    .map(each => each.label)
-
-  var labels = @children.map(each => each.label), waiting = copy own
-  for edit label in labels {
-    if own.has(label) { label = waiting.remove(0) }
+// what the other writers declare here, and `earlier` is what the record had.
+fn Node.ordered_for(self, mine: Node, others: [Node], earlier: Node) -> Node {
+  var labels = @children.map(each => each.label)
+  if @children.any(each => each.is_item()) {
+    labels = plain_order(
+      kept: labels.filter(label => earlier.child(label) is not none),
+      declared: mine.children.map(each => each.label),
+      theirs: others.flat_map(other => other.children.map(each => each.label)),
+    )
   }
 
   children = labels.map(label => {
     child = @child(label) else panic("a label has no node")
     declared = mine.child(label) else return copy child
-    child.ordered_for(declared, others.filter_map(other => other.child(label)))
+    theirs = others.filter_map(other => copy other.child(label))
+    child.ordered_for(declared, theirs, earlier.child(label) else empty_root())
   })
 
   Node { ..self, children }
@@ -117,7 +119,7 @@ fn Model.accept(edit self, writer: Str, declaration: Node) {
   var record = declaration
   for _, tree in @declared { record = record.joined(tree) }
   others = @declared.filter((name, _) => name != writer).values()
-  @record = record.ordered_like(@record).ordered_for(declaration, others)
+  @record = record.ordered_like(@record).ordered_for(declaration, others, @record)
 }
 
 fn Model.ownership(self) -> Map<Text, List<Text>> {

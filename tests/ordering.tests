@@ -1,5 +1,5 @@
 import fieldowners { KeyedList, Place, SharedRecord }
-import ./helpers { owners }
+import ./helpers { has_same_order, owners, plain_order }
 
 const keyed_lists: List<KeyedList> = [KeyedList { at: ["env"], key: ["name"] }]
 
@@ -64,4 +64,90 @@ test "a whole item that I take by force trades places with my others" {
     .submit("ann", env("a"))
     .submit("ann", `{"env":[{"name":"a"},{"name":"t","value":1}]}`, force: true)
   expect config.record() == `{"env":[{"name":"a"},{"name":"x"},{"name":"t","value":1}]}`
+}
+
+test "a new item can go above the one that needs it" {
+  config = empty().submit("ann", env("URL")).submit("ann", env("HOST URL"))
+  expect config.record() == env("HOST URL")
+}
+
+test "each new item goes just ahead of the next that I declare, or else last" {
+  config = empty().submit("ann", env("a")).submit("bot", env("x")).submit("ann", env("a b"))
+  expect config.record() == env("a x b")
+  expect config.submit("ann", env("b m n a z")).record() == env("b x m n a z")
+}
+
+test "a new item goes just ahead of a shared one, and stays there" {
+  config = empty()
+    .submit("ann", env("a b"))
+    .submit("bot", env("b a"))
+    .submit("bot", env("b a"), force: true)
+    .submit("bot", env("n b"))
+  expect config.record() == env("a n b")
+  expect config.submit("ann", `{}`).record() == env("n b")
+}
+
+test "a new item goes only as near to a shared one as the order of my own items allows" {
+  (record, bots, declared, expected) = each(
+    ("a x s", "x s", "n s a", "n a x s"),
+    ("x a s", "x s", "n s a", "x n a s"),
+    ("s a x", "s x", "a n s", "s a n x"),
+    ("s a x", "s x", "a m n s", "s a m n x"),
+    ("s a x b t", "s x t", "b m s n t a", "s b m x n a t"),
+    ("s t", "s t", "m t n s", "m n s t"),
+  )
+
+  config = empty()
+    .submit("ann", env(record))
+    .submit("bot", env(bots))
+    .submit("ann", env(declared), force: each(false, true))
+  expect config.record() == env(expected)
+  expect config.submit("ann", env(declared)).record() == env(expected)
+}
+
+test "a list inside a shared item is ordered too, but members and entries keep their places" {
+  lists = [
+    KeyedList { at: ["containers"], key: ["name"] },
+    KeyedList { at: ["containers", "env"], key: ["name"] },
+  ]
+
+  config = SharedRecord.new(lists, sets: [["tags"]], whole_objects: [["containers", "env"]])
+    .submit("ann", `{"tags":["b"],"containers":[{"name":"web","env":[{"name":"URL"}]}]}`)
+    .submit("bot", `{"containers":[{"name":"web","env":[{"name":"TRACE"}]}]}`)
+    .submit(
+      "ann",
+      `{"containers":[{"env":[{"name":"HOST"},{"name":"URL"}],"name":"web"}],"tags":["a","b"]}`,
+    )
+
+  expect config.record()
+    == `{"tags":["b","a"],"containers":[{"name":"web",`
+      + `"env":[{"name":"HOST"},{"name":"URL"},{"name":"TRACE"}]}]}`
+}
+
+// Returns every list of up to `length` of these names, with none repeated.
+fn arrangements(names: [Text], length: Size) -> List<List<Text>> {
+  if length == 0 { return [[]] }
+  [List<Text>()] + names.flat_map(first => {
+    arrangements(names.filter(name => name != first), length - 1).map(rest => [first] + rest)
+  })
+}
+
+test "every short declaration is ordered as the plain way has it, whichever items are shared" {
+  record: List<Text> = ["a", "b", "c"]
+  bots = record.filter(_ => each(false, true))
+  before = SharedRecord.new(keyed_lists)
+    .submit("ann", env(record.join(" ")))
+    .submit("bot", env(bots.join(" ")))
+
+  for declared in arrangements(record + ["m", "n"], 5) {
+    kept = record.filter(name => declared.has(name) or bots.has(name))
+    expected = plain_order(kept, declared, bots)
+    after = before.submit("ann", env(declared.join(" ")))
+    expect after.record() == env(expected.join(" "))
+
+    expect has_same_order(expected, bots)
+    if bots.is_empty() { expect expected == declared }
+    expect after.submit("ann", env(declared.join(" "))).record() == after.record()
+    expect after.submit("ann", after.owned_by("ann")).record() == after.record()
+  }
 }
