@@ -151,3 +151,50 @@ test "every short declaration is ordered as the plain way has it, whichever item
     expect after.submit("ann", after.owned_by("ann")).record() == after.record()
   }
 }
+
+test "an item that moves takes its fields along, and each list inside it has its own order" {
+  lists = [KeyedList { at: ["a"], key: ["id"] }, KeyedList { at: ["a", "b"], key: ["id"] }]
+  first = `{"a":[{"id":1,"b":[{"id":1},{"id":2}]},{"id":2,"b":[{"id":2},{"id":1}]}]}`
+  second = `{"a":[{"id":2,"b":[{"id":1},{"id":3},{"id":2}]},{"id":3,"b":[{"id":2},{"id":1}]},`
+    + `{"id":1,"b":[{"id":2},{"id":1},{"id":3}]}]}`
+  expect SharedRecord.new(lists).submit("ann", first).submit("ann", second).record() == second
+}
+
+type Writer = ann | bot | cat
+type Name = a | b | c | d | e | f | g
+
+// An item is owned whole, so giving it another value conflicts or takes it.
+data Submission { writer: Writer, items: List<(Name, Bool)>, is_restored: Bool }
+
+fn names_in(record: Str) -> List<Text> {
+  record.split_text(`"name":"`).list()[1..].map(rest => Text(rest.cut('"').0))
+}
+
+test "longer lists are ordered as the plain way has it, as writers share and take items" (
+  submissions: List<Submission>,
+) {
+  whole_objects: List<Place> = [["env"]]
+  var config = SharedRecord.new(keyed_lists, [], whole_objects)
+  for submission in submissions {
+    writer = submission.writer.name
+    items = Map.of_pairs(submission.items)
+      .map((name, value) => "\{\"name\":\"{name.name}\",\"value\":{value}}")
+    declaration = `{"env":[` + items.join(",") + "]}"
+
+    before = names_in(config.record())
+    config = config.submit(writer, declaration, force: true)
+    (declared, after) = (names_in(declaration), names_in(config.record()))
+    theirs = after.filter(name => owners(config, "env[name=\"{name}\"]") != writer)
+    expect after == plain_order(before.filter(name => after.has(name)), declared, theirs)
+
+    expect has_same_order(before, theirs)
+    if theirs.is_empty() { expect after == declared }
+    expect config.submit(writer, declaration).record() == config.record()
+
+    if submission.is_restored {
+      config =
+        SharedRecord.restore(config.record(), config.ownership(), keyed_lists, [], whole_objects)
+      expect names_in(config.record()) == after
+    }
+  }
+}
