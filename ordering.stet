@@ -104,11 +104,14 @@ fn keep_new_behind_own(edit ranks: [Int], items: [Item]) {
   }
 }
 
-// Fields of the same rank keep their order.
-fn Table.sorted_by(self, ranks: [Int]) -> Table {
-  var fields = Map<FieldPath, Field>()
+// Fields of the same rank keep their order. They're moved, since copies would raise a submission's
+// peak memory by a third.
+fn Table.sorted_by(take self, ranks: [Int]) -> Table {
+  var entries = (take @fields).into_list(), fields = Map<FieldPath, Field>()
+  fields.reserve(entries.size)
   for position in ranks.sorted_indexes((a, b) => a < b) {
-    fields[@fields.key_at(position)] = @fields.value_at(position)
+    (path, field) = replace(edit entries[position], ([], Field { value: :object, owners: Set() }))
+    fields.put(path, field)
   }
 
   Table { fields }
