@@ -3,8 +3,8 @@
 
 part of ownership
 
-// A declared item. `position` is where the table has it, and `list` is where it has its list.
-data Item { list: Size, position: Size, standing: Standing }
+// A declared item. `list` is the path of its list, and `position` is where the table has the item.
+data Item { list: [Step], position: Size, standing: Standing }
 
 // An item that was in the record already is `joint` if another writer still owns it once the
 // declaration is accepted, and is otherwise the writer's `own`.
@@ -13,22 +13,55 @@ type Standing = joint | own | new
 // Returns this table, which `earlier` became by accepting the declaration, with the writer's items
 // in order.
 fn Table.reordered(take self, earlier: Table, writer: Str, declaration: Declaration) -> Table {
-  ranks = field_ranks(@fields.size, @declared_items(earlier, writer, declaration))
-  if ranks.is_sorted() { self } else { @sorted_by(ranks) }
+  proved require @has_all_of(declaration), @is_ready_to_order(earlier, declaration)
+  claim never panics
+  claim result.has_fields_of(old self)
+  claim result.orders_own_items(writer, declaration)
+  claim result.moves_only_own_items(old self, writer)
+  claim if (old self).orders_own_items(writer, declaration) and earlier.has_all_of(declaration) {
+    result.is_same_as(old self)
+  }
+
+  spec before = self
+  items = @declared_items(earlier, writer, declaration)
+  proof items_are_valid(self, items, earlier, writer, declaration)
+  ranks = field_ranks(@fields.size, items)
+  sorted = @sorted_by(ranks)
+  proof own_items_are_ordered(before, sorted, ranks, items, earlier, writer, declaration)
+  proof only_own_items_move(before, sorted, ranks, items, earlier, writer, declaration)
+  proof items_are_settled(before, items, earlier, writer, declaration)
+  sorted
 }
 
 // Returns the items of all the declaration's keyed lists, in their declared order.
 fn Table.declared_items(self, earlier: Table, writer: Str, declaration: Declaration) -> List<Item> {
+  from declaration
+
+  proved require @has_all_of(declaration)
+  claim never panics
+  claim @has_items(result, earlier, writer, declaration)
+
   var items = List<Item>()
+  spec var done = 0
   for path, _ in declaration.values {
+    invariant done == declaration.values.size - _rest.size()
+    invariant @describes_all(items, item_paths(declaration.values.keys()[..done]), earlier, writer)
+
     if path.last() is some(:item(_)) { items.push(@item_at(path, earlier, writer)) }
+    prove declaration.values.keys()[..done + 1] == declaration.values.keys()[..done] + [path]
+    spec done += 1
   }
 
   items
 }
 
 fn Table.item_at(self, path: [Step], earlier: Table, writer: Str) -> Item {
-  list = @fields.position(path[..path.size - 1]) else panic("a declared list is missing")
+  from path
+
+  proved require @fields.has(path), path.last() is some(:item(_))
+  claim never panics
+  claim @describes(result, path, earlier, writer)
+
   position = @fields.position(path) else panic("a declared item is missing")
   is_joint = @fields.value_at(position).owners.any(owner => owner != writer)
   standing: Standing = if is_joint {
@@ -39,7 +72,7 @@ fn Table.item_at(self, path: [Step], earlier: Table, writer: Str) -> Item {
     :new
   }
 
-  Item { list, position, standing }
+  Item { list: path[..path.size - 1], position, standing }
 }
 
 // This leaves a rank free on each side of a position, for the new items that go next to it.
@@ -47,28 +80,110 @@ fn rank_at(position: Size) -> Int { 2 * position }
 
 // Returns the rank of the field at each position of a table.
 fn field_ranks(field_count: Size, items: [Item]) -> List<Int> {
+  proved require are_valid(items), every item in items { item.position < field_count }
+  claim never panics
+  claim result.size == field_count
+  claim ranks_own_items(result, items) and leaves_other_ranks(result, items)
+  claim if are_settled(items) {
+    every position, rank in result { rank == 2 * position }
+  }
+
   var ranks = List.filled_by(field_count, position => rank_at(position))
-  for _, list in items.group_by(item => item.list) {
-    for at, rank in item_ranks(list) { ranks[list[at].position] = rank }
+  lists = items.group_by(item => item.list)
+  for id, list in lists {
+    invariant ranks.size == field_count and leaves_other_ranks(ranks, items)
+    invariant if are_settled(items) {
+      every position, rank in ranks { rank == 2 * position }
+    }
+
+    invariant every j in 0..items.size {
+      every i in 0..j {
+        if are_rivals(items[i], items[j]) and not _rest.has(items[i].list) {
+          goes_before(ranks, items[i].position, items[j].position)
+        }
+      }
+    }
+
+    prove list == items.filter(item => item.list == id)
+    proof one_list_of(items, id, list)
+    rank_list(edit ranks, list)
   }
 
   ranks
 }
 
+fn rank_list(edit ranks: [Int], items: [Item]) {
+  proved require are_valid(items), every item in items { item.position < ranks.size }
+  proved require every a in items {
+    every b in items { a.list == b.list }
+  }
+
+  claim never panics
+  claim ranks_own_items(ranks, items)
+  claim every item in items {
+    if item.standing == :joint or are_settled(items) { ranks[item.position] == 2 * item.position }
+  }
+
+  claim every position, rank in ranks {
+    rank == (old ranks)[position] or any item in items { item.position == position }
+  }
+
+  wanted = item_ranks(items)
+  for at, item in items {
+    invariant every done in 0..at { ranks[items[done].position] == wanted[done] }
+    invariant every position, rank in ranks {
+      rank == (old ranks)[position] or any each in items { each.position == position }
+    }
+
+    ranks[item.position] = wanted[at]
+  }
+}
+
 // Returns the ranks of one list's items. New items may get the same rank, since the table has those
 // in their declared order already.
 fn item_ranks(items: [Item]) -> List<Int> {
+  proved require are_valid(items)
+  claim never panics
+  claim result.size == items.size
+  claim every at, item in items {
+    if item.standing == :joint or (item.standing == :own and is_in_table_order(items, :own)) {
+      result[at] == 2 * item.position
+    }
+  }
+
+  claim are_ranked_from(result, items, 0)
+
   var ranks = traded_ranks(items)
-  move_new_ahead(edit ranks, items)
-  keep_new_behind_own(edit ranks, items)
+  place_new_items(edit ranks, items)
   ranks
 }
 
 // Returns the items' ranks once the writer's own have traded places.
 fn traded_ranks(items: [Item]) -> List<Int> {
+  proved require are_valid(items)
+  claim never panics
+  claim result.size == items.size and own_ranks_rise(result, items)
+  claim every at, item in items {
+    if item.standing != :own or is_in_table_order(items, :own) { result[at] == 2 * item.position }
+  }
+
   places = items.filter(item => item.standing == :own).map(item => item.position).sorted()
   var ranks = List<Int>(), taken = 0
-  for item in items {
+  proof places_rise(items, places)
+  for at, item in items {
+    invariant ranks.size == at and taken == own_count(items, at)
+    invariant every done in 0..at {
+      if items[done].standing == :own {
+        own_count(items, done) < taken
+          and places.get(own_count(items, done)) is some(place)
+          and ranks[done] == 2 * place
+      } else {
+        ranks[done] == 2 * items[done].position
+      }
+    }
+
+    invariant own_ranks_rise(ranks, items[..at])
+
     if item.standing == :own {
       ranks.push(rank_at(places[taken]))
       taken += 1
@@ -80,39 +195,85 @@ fn traded_ranks(items: [Item]) -> List<Int> {
   ranks
 }
 
-// Moves each new item up from the end, to just ahead of the next one that's declared. If that one
-// is joint, it may have to go further, to stay ahead of the writer's later items.
-fn move_new_ahead(edit ranks: [Int], items: [Item]) {
+// Moves each new item up from the end, to just ahead of the next one that's declared, or as near as
+// it can while the writer's items stay in order. If they didn't, submitting again would move them.
+fn place_new_items(edit ranks: [Int], items: [Item]) {
+  proved require own_ranks_rise(ranks, items)
+  claim never panics
+  claim moves_only_new(ranks, old ranks, items) and are_ranked_from(ranks, items, 0)
+
+  floors = floors_of(ranks, items)
   var ahead_of_next = Int.max_value(), ceiling = Int.max_value()
   for at, item in reverse items {
-    if item.standing == :new { ranks[at] = min(ranks[at], min(ahead_of_next, ceiling)) }
+    invariant moves_only_new(ranks, old ranks, items) and are_ranked_from(ranks, items, at)
+    invariant every later in at..items.size { is_ahead_of(ceiling, ranks[later], items[later]) }
+    invariant every earlier in 0..at {
+      floors[earlier] <= ceiling and if items[earlier].standing == :own { ranks[earlier] < ceiling }
+    }
+
+    if item.standing == :new {
+      ranks[at] = min(ranks[at], ahead_of_next).clamp(floors[at], ceiling)
+    }
+
     ahead_of_next = if item.standing == :new { ranks[at] } else { ranks[at] - 1 }
     if item.standing != :joint { ceiling = ahead_of_next }
   }
 }
 
-// Moves each new item back behind any of the writer's own that are declared before it. Otherwise
-// the same declaration would make them trade places next time.
-fn keep_new_behind_own(edit ranks: [Int], items: [Item]) {
-  var floor = Int.min_value()
+// Returns, for each item, the lowest rank that's behind the writer's own earlier items.
+fn floors_of(ranks: [Int], items: [Item]) -> List<Int> {
+  proved require own_ranks_rise(ranks, items)
+  claim never panics
+  claim result.size == items.size and are_floors(result, ranks, items)
+
+  var floors = List<Int>(), floor = Int.min_value()
   for at, item in items {
-    match item.standing {
-      :joint => {}
-      :own => floor = ranks[at] + 1
-      :new => ranks[at] = max(ranks[at], floor)
+    invariant floors.size == at and are_floors(floors, ranks, items)
+    invariant every earlier in 0..at {
+      floors[earlier] <= floor and if items[earlier].standing == :own { ranks[earlier] < floor }
     }
+
+    invariant every later in at..items.size {
+      if items[later].standing == :own { floor < ranks[later] }
+    }
+
+    floors.push(floor)
+    if item.standing == :own { floor = ranks[at] + 1 }
   }
+
+  floors
 }
 
 // Fields of the same rank keep their order. They're moved, since copies would raise a submission's
 // peak memory by a third.
 fn Table.sorted_by(take self, ranks: [Int]) -> Table {
+  proved require ranks.size == @fields.size
+  claim never panics
+  claim result.has_fields_of(old self) and result.is_ranked(old self, ranks)
+  claim if ranks.is_sorted() { result.is_same_as(old self) }
+
+  if ranks.is_sorted() { return self }
+
+  spec before = self
   var entries = (take @fields).into_list(), fields = Map<FieldPath, Field>()
   fields.reserve(entries.size)
-  for position in ranks.sorted_indexes((a, b) => a < b) {
+  order = ranks.sorted_indexes((a, b) => a < b)
+  for at, position in order {
+    invariant entries.size == order.size and fields.size == at
+    invariant every done in 0..at {
+      fields.key_at(done) == before.fields.key_at(order[done])
+        and identical(fields.value_at(done), before.fields.value_at(order[done]))
+    }
+
+    invariant every later in at..order.size {
+      entries[order[later]].0 == before.fields.key_at(order[later])
+        and identical(entries[order[later]].1, before.fields.value_at(order[later]))
+    }
+
     (path, field) = replace(edit entries[position], ([], Field { value: :object, owners: Set() }))
     fields.put(path, field)
   }
 
+  proof same_fields(before.fields, fields, order)
   Table { fields }
 }

@@ -1,6 +1,6 @@
 // The rules of ownership, on a record that has been taken apart into fields.
 
-part ordering, proofs/ownership
+part ordering, proofs/ordering, proofs/ownership
 
 import ./declaration { Declaration }
 import ./fields { FieldPath, Step, Value, path_spelling }
@@ -95,7 +95,9 @@ pub fn Table.submit(self, writer: Str, declaration: Declaration, force: Bool) ->
     }
   }
 
-  @overridden(writer, declaration).reordered(self, writer, declaration)
+  merged = @overridden(writer, declaration)
+  proof ready_to_order(self, merged, writer, declaration)
+  merged.reordered(self, writer, declaration)
 }
 
 // Returns the fields that this declaration would take from other writers.
@@ -374,29 +376,28 @@ pub spec fn Table.is_own_item(self, path: [Step], writer: Str) -> Bool {
 
 // Whether, in each keyed list, the items that `writer` alone owns are in their declared order.
 pub spec fn Table.orders_own_items(self, writer: Str, declaration: Declaration) -> Bool {
-  paths = declaration.values.keys()
-  every j, second in paths {
-    every i, first in paths {
-      if i < j
-          and @is_own_item(first, writer)
-          and @is_own_item(second, writer)
-          and first[..first.size - 1] == second[..second.size - 1] {
-        @precedes(first, second)
-      }
-    }
+  every_pair(declaration.values.keys(), (a, b) => @orders_pair(a, b, writer))
+}
+
+pub spec fn Table.orders_pair(self, a: [Step], b: [Step], writer: Str) -> Bool {
+  if @is_own_item(a, writer) and @is_own_item(b, writer) and a[..a.size - 1] == b[..b.size - 1] {
+    @precedes(a, b)
   }
 }
 
 // Whether the fields that stayed are in their earlier order, followed by the new ones as declared,
 // apart from the items that `writer` alone owns.
 pub spec fn Table.keeps_order(self, earlier: Table, writer: Str, declaration: Declaration) -> Bool {
-  paths = earlier.kept_then_new(writer, declaration)
-  every j, second in paths {
-    every i, first in paths {
-      if i < j and not @is_own_item(first, writer) and not @is_own_item(second, writer) {
-        @precedes(first, second)
-      }
-    }
+  every_pair(
+    earlier.kept_then_new(writer, declaration),
+    (a, b) => @is_own_item(a, writer) or @is_own_item(b, writer) or @precedes(a, b),
+  )
+}
+
+// Whether this holds of each element and each later one.
+pub spec fn every_pair<T: Exact>(list: [T], holds: fn(T, T) -> Bool) -> Bool {
+  every j in 0..list.size {
+    every i in 0..j { holds(list[i], list[j]) }
   }
 }
 

@@ -1,0 +1,384 @@
+// What the proofs in ordering.stet need, and a reader of the package's claims doesn't.
+
+part of ownership
+
+// These are about the ranks of one list's items.
+
+spec fn is_in_table_order(items: [Item], standing: Standing) -> Bool {
+  every j in 0..items.size {
+    every i in 0..j {
+      if items[i].standing == standing and items[j].standing == standing {
+        items[i].position < items[j].position
+      }
+    }
+  }
+}
+
+spec fn are_valid(items: [Item]) -> Bool {
+  items.all_distinct(item => item.position) and is_in_table_order(items, :new)
+}
+
+// Whether the writer's own items have rising ranks, with room on each side of every rank.
+spec fn own_ranks_rise(ranks: [Int], items: [Item]) -> Bool {
+  ranks.size == items.size and every j in 0..items.size {
+    0 <= ranks[j] < Int.max_value() and every i in 0..j {
+      if items[i].standing == :own and items[j].standing == :own { ranks[i] + 1 < ranks[j] }
+    }
+  }
+}
+
+spec fn moves_only_new(ranks: [Int], before: [Int], items: [Item]) -> Bool {
+  ranks.size == items.size
+    and before.size == items.size
+    and every at, item in items { item.standing == :new or ranks[at] == before[at] }
+}
+
+// Whether a new item of this rank is in order with one that's declared later.
+spec fn is_ahead_of(rank: Int, later_rank: Int, later: Item) -> Bool {
+  match later.standing {
+    :joint => true
+    :own => rank < later_rank
+    :new => rank <= later_rank
+  }
+}
+
+// Whether the writer's items from `start` on have rising ranks, of which only new ones may tie.
+spec fn are_ranked_from(ranks: [Int], items: [Item], start: Int) -> Bool {
+  ranks.size == items.size and every j in 0..items.size {
+    every i in 0..j {
+      if i >= start and items[i].standing != :joint and items[j].standing != :joint {
+        ranks[i] < ranks[j]
+          or (ranks[i] == ranks[j] and items[i].standing == :new and items[j].standing == :new)
+      }
+    }
+  }
+}
+
+// Whether the floors never fall, and each of the writer's own items is between its and the next.
+spec fn are_floors(floors: [Int], ranks: [Int], items: [Item]) -> Bool {
+  floors.size <= items.size and ranks.size == items.size and every j in 0..floors.size {
+    (if items[j].standing == :own { floors[j] < ranks[j] }) and every i in 0..j {
+      floors[i] <= floors[j] and if items[i].standing == :own { ranks[i] < floors[j] }
+    }
+  }
+}
+
+spec fn own_count(items: [Item], end: Int) -> Int {
+  if 0 <= end <= items.size { items[..end].count(item => item.standing == :own) } else { 0 }
+}
+
+proof fn places_rise(items: [Item], places: [Size]) {
+  spec own = items.filter(item => item.standing == :own)
+
+  require are_valid(items), is_permutation(places, own.map(item => item.position))
+  require places.sorted((a, b) => a < b)
+
+  claim places.strictly_sorted((a, b) => a < b)
+  claim every at, item in items { item.standing != :own or own_count(items, at) < places.size }
+  claim if is_in_table_order(items, :own) {
+    every at, item in items {
+      if item.standing == :own { places.get(own_count(items, at)) == item.position }
+    }
+  }
+
+  pairs_of_filter(items, item => item.standing == :own, (a, b) => a.position != b.position)
+  index_in_filter(items, item => item.standing == :own)
+  permutation_distinct(places, own.map(item => item.position), place => place)
+  if is_in_table_order(items, :own) {
+    pairs_of_filter(items, item => item.standing == :own, (a, b) => a.position < b.position)
+    permutation_sorted(places, own.map(item => item.position), (a, b) => a < b)
+  }
+}
+
+// These are about the ranks of all a table's fields.
+
+// Whether these items have to be in their declared order.
+spec fn are_rivals(a: Item, b: Item) -> Bool {
+  a.list == b.list and a.standing != :joint and b.standing != :joint
+}
+
+// Whether a stable sort puts the field at position `a` before the one at `b`.
+spec fn goes_before(ranks: [Int], a: Int, b: Int) -> Bool {
+  0 <= a < ranks.size
+    and 0 <= b < ranks.size
+    and (ranks[a] < ranks[b] or (ranks[a] == ranks[b] and a < b))
+}
+
+spec fn ranks_own_items(ranks: [Int], items: [Item]) -> Bool {
+  every j in 0..items.size {
+    every i in 0..j {
+      if are_rivals(items[i], items[j]) { goes_before(ranks, items[i].position, items[j].position) }
+    }
+  }
+}
+
+spec fn leaves_other_ranks(ranks: [Int], items: [Item]) -> Bool {
+  every position, rank in ranks {
+    rank == 2 * position
+      or any item in items { item.position == position and item.standing != :joint }
+  }
+}
+
+// Whether nothing has to move.
+spec fn are_settled(items: [Item]) -> Bool {
+  every j in 0..items.size {
+    items[j].standing != :new and every i in 0..j {
+      if are_rivals(items[i], items[j]) { items[i].position < items[j].position }
+    }
+  }
+}
+
+proof fn one_list_of(items: [Item], id: [Step], list: [Item]) {
+  require are_valid(items), list == items.filter(item => item.list == id)
+  claim are_valid(list)
+  claim if are_settled(items) { are_settled(list) }
+  claim every item in list { item.list == id and items.has(item) }
+  claim every j in 0..items.size {
+    every i in 0..j {
+      if items[i].list == id and items[j].list == id {
+        any b in 0..list.size {
+          any a in 0..b { list[a] == items[i] and list[b] == items[j] }
+        }
+      }
+    }
+  }
+
+  pairs_of_filter(items, item => item.list == id, (a, b) => a.position != b.position)
+  pairs_of_filter(
+    items,
+    item => item.list == id,
+    (a, b) => a.standing != :new or b.standing != :new or a.position < b.position,
+  )
+  pairs_of_filter(
+    items,
+    item => item.list == id,
+    (a, b) => not are_rivals(a, b) or a.position < b.position,
+  )
+  index_in_filter(items, item => item.list == id)
+}
+
+// These tie items and ranks to a table.
+
+spec fn item_paths(paths: [FieldPath]) -> [FieldPath] {
+  paths.filter(path => path.last() is some(:item(_)))
+}
+
+spec fn Table.describes(self, item: Item, path: [Step], earlier: Table, writer: Str) -> Bool {
+  path.size > 0
+    and path[..path.size - 1] == item.list
+    and @fields.position(path) == item.position
+    and (item.standing == :joint) == @has_other_owner(path, writer)
+    and (item.standing == :joint or (item.standing == :own) == earlier.fields.has(path))
+}
+
+spec fn Table.describes_all(
+  self,
+  items: [Item],
+  paths: [FieldPath],
+  earlier: Table,
+  writer: Str,
+) -> Bool {
+  items.size == paths.size
+    and every at in 0..items.size { @describes(items[at], paths[at], earlier, writer) }
+}
+
+spec fn Table.has_items(
+  self,
+  items: [Item],
+  earlier: Table,
+  writer: Str,
+  declaration: Declaration,
+) -> Bool {
+  @describes_all(items, item_paths(declaration.values.keys()), earlier, writer)
+}
+
+spec fn Table.has_all_of(self, declaration: Declaration) -> Bool {
+  every path, _ in declaration.values { @fields.has(path) }
+}
+
+// Whether the fields that `earlier` lacks are here in their declared order.
+spec fn Table.is_ready_to_order(self, earlier: Table, declaration: Declaration) -> Bool {
+  every_pair(
+    declaration.values.keys(),
+    (a, b) => earlier.fields.has(a) or earlier.fields.has(b) or @precedes(a, b),
+  )
+}
+
+spec fn Table.has_fields_of(self, other: Table) -> Bool {
+  @fields.size == other.fields.size
+    and every path: FieldPath { identical(@fields.get(path), other.fields.get(path)) }
+}
+
+spec fn Table.is_ranked(self, before: Table, ranks: [Int]) -> Bool {
+  every a in 0..before.fields.size {
+    every b in 0..before.fields.size {
+      if goes_before(ranks, a, b) { @precedes(before.fields.key_at(a), before.fields.key_at(b)) }
+    }
+  }
+}
+
+spec fn Table.moves_only_own_items(self, before: Table, writer: Str) -> Bool {
+  every_pair(
+    before.fields.keys(),
+    (a, b) => @is_own_item(a, writer) or @is_own_item(b, writer) or @precedes(a, b),
+  )
+}
+
+proof fn same_fields(before: Map<FieldPath, Field>, after: Map<FieldPath, Field>, order: [Int]) {
+  require before.size == order.size, after.size == order.size
+  require every position in 0..order.size { order.has(position) }
+  require every at, position in order {
+    0 <= position < before.size
+      and after.key_at(at) == before.key_at(position)
+      and identical(after.value_at(at), before.value_at(position))
+  }
+
+  claim every path: FieldPath { identical(after.get(path), before.get(path)) }
+
+  prove every path: FieldPath { identical(after.get(path), before.get(path)) } by {
+    if before.position(path) is some(position) {
+      prove order.has(position)
+      if order.find(position) is some(at) {
+        prove after.key_at(at) == path
+        prove after.position(path) == at
+      }
+    } else if after.position(path) is some(at) {
+      prove before.key_at(order[at]) == path
+    }
+  }
+}
+
+proof fn ready_to_order(earlier: Table, merged: Table, writer: Str, declaration: Declaration) {
+  require merged.fields.keys() == earlier.kept_then_new(writer, declaration)
+  claim merged.is_ready_to_order(earlier, declaration)
+
+  keys_are_in_order(merged)
+  pairs_of_join(
+    earlier.fields.keys().filter(path => earlier.is_kept(path, writer, declaration)),
+    declaration.values.keys().filter(path => not earlier.fields.has(path)),
+    (a, b) => merged.precedes(a, b),
+  )
+  pairs_of_filter(
+    declaration.values.keys(),
+    path => not earlier.fields.has(path),
+    (a, b) => merged.precedes(a, b),
+  )
+}
+
+proof fn keys_are_in_order(table: Table) {
+  claim every_pair(table.fields.keys(), (a, b) => table.precedes(a, b))
+}
+
+proof fn items_are_valid(
+  table: Table,
+  items: [Item],
+  earlier: Table,
+  writer: Str,
+  declaration: Declaration,
+) {
+  require table.has_items(items, earlier, writer, declaration),
+    table.is_ready_to_order(earlier, declaration)
+  claim are_valid(items) and every item in items { item.position < table.fields.size }
+
+  pairs_of_filter(
+    declaration.values.keys(),
+    path => path.last() is some(:item(_)),
+    (a, b) => a != b and (earlier.fields.has(a) or earlier.fields.has(b) or table.precedes(a, b)),
+  )
+}
+
+proof fn items_are_settled(
+  table: Table,
+  items: [Item],
+  earlier: Table,
+  writer: Str,
+  declaration: Declaration,
+) {
+  require table.has_items(items, earlier, writer, declaration)
+  claim if table.orders_own_items(writer, declaration) and earlier.has_all_of(declaration) {
+    are_settled(items)
+  }
+
+  pairs_of_filter(
+    declaration.values.keys(),
+    path => path.last() is some(:item(_)),
+    (a, b) => table.orders_pair(a, b, writer),
+  )
+}
+
+proof fn own_items_are_ordered(
+  before: Table,
+  after: Table,
+  ranks: [Int],
+  items: [Item],
+  earlier: Table,
+  writer: Str,
+  declaration: Declaration,
+) {
+  require before.has_items(items, earlier, writer, declaration), ranks_own_items(ranks, items)
+  require after.has_fields_of(before), after.is_ranked(before, ranks)
+  claim after.orders_own_items(writer, declaration)
+
+  prove every_pair(item_paths(declaration.values.keys()), (a, b) => after.orders_pair(a, b, writer))
+
+  pairs_of_filter(
+    declaration.values.keys(),
+    path => path.last() is some(:item(_)),
+    (a, b) => after.orders_pair(a, b, writer),
+  )
+}
+
+proof fn only_own_items_move(
+  before: Table,
+  after: Table,
+  ranks: [Int],
+  items: [Item],
+  earlier: Table,
+  writer: Str,
+  declaration: Declaration,
+) {
+  require before.has_items(items, earlier, writer, declaration), leaves_other_ranks(ranks, items)
+  require after.has_fields_of(before),
+    after.is_ranked(before, ranks),
+    ranks.size == before.fields.size
+  claim after.moves_only_own_items(before, writer)
+
+  prove every position, rank in ranks {
+    rank == 2 * position or after.is_own_item(before.fields.key_at(position), writer)
+  }
+}
+
+// These are about any list.
+
+proof fn index_in_filter<T: Exact>(xs: [T], keep: fn(T) -> Bool) {
+  claim every at, x in xs {
+    if keep(x) {
+      xs[..at].count(keep) < xs.filter(keep).size
+        and identical(xs.filter(keep)[xs[..at].count(keep)], x)
+    }
+  }
+
+  claim every j in 0..xs.size {
+    every i in 0..j {
+      if keep(xs[i]) { xs[..i].count(keep) < xs[..j].count(keep) }
+    }
+  }
+}
+
+proof fn pairs_of_filter<T: Exact>(xs: [T], keep: fn(T) -> Bool, holds: fn(T, T) -> Bool) {
+  claim every_pair(xs.filter(keep), holds)
+    == every_pair(xs, (a, b) => not keep(a) or not keep(b) or holds(a, b))
+
+  if xs.size > 0 {
+    pairs_of_filter(xs[..xs.size - 1], keep, holds)
+    filter_is(xs[..xs.size - 1], keep)
+  }
+}
+
+proof fn pairs_of_join<T: Exact>(xs: [T], ys: [T], holds: fn(T, T) -> Bool) {
+  require every_pair(xs + ys, holds)
+  claim every_pair(xs, holds) and every_pair(ys, holds)
+
+  prove every at, x in xs { identical((xs + ys)[at], x) }
+  prove every at, y in ys { identical((xs + ys)[xs.size + at], y) }
+}
