@@ -16,7 +16,10 @@ import ./defaults
 import ./fields { FieldPath, path_spelling, spell_path }
 import ./json_text { is_declared_by }
 import ./keys
-import ./ownership { Blocked, Field, Table, entries_stay, lists_owners, nothing_is_blended }
+import ./ownership {
+  Blocked, Field, Table, entries_stay, lists_owners, nothing_is_blended, others_keep_their_order,
+  unshared_lists_are_as_declared,
+}
 import ./places
 import ./reading { read_declaration }
 import ./restoring { fits, read_record, restore_table }
@@ -202,6 +205,13 @@ pub fn SharedRecord.submit(
       and result.table.blends_nothing_whole(@table, writer, declared, @rules)
   }
 
+  // A keyed list that only this writer declares is just as it declared it, and the items that other
+  // writers still own keep their order.
+  claim if succeeds and read_declaration(declaration, @rules, max_path_bytes) returns declared {
+    result.table.has_unshared_lists_as_declared(writer, declared)
+      and result.table.keeps_others_order(@table, writer)
+  }
+
   // A declaration whose fields are in effect already is accepted, and changes at most their order.
   // If that's in effect too, it changes nothing.
   claim if not writer.is_empty()
@@ -222,6 +232,8 @@ pub fn SharedRecord.submit(
 
   proof entries_stay(@table, table, writer, declared, force, @rules)
   proof nothing_is_blended(@table, table, writer, declared, @rules)
+  proof unshared_lists_are_as_declared(table, writer, declared)
+  proof others_keep_their_order(@table, table, writer, declared)
   SharedRecord { rules: copy @rules, table }
 }
 

@@ -394,6 +394,35 @@ pub spec fn Table.keeps_order(self, earlier: Table, writer: Str, declaration: De
   )
 }
 
+// Whether each declared keyed list that has no other owner has just the declared items, in order.
+pub spec fn Table.has_unshared_lists_as_declared(
+  self,
+  writer: Str,
+  declaration: Declaration,
+) -> Bool {
+  every list, value in declaration.values {
+    if list.size > 0 and value == :keyed_list and not @has_other_owner(list, writer) {
+      contents_of(list, @fields.keys()) == contents_of(list, declaration.values.keys())
+    }
+  }
+}
+
+pub spec fn contents_of(list: [Step], paths: [FieldPath]) -> [FieldPath] {
+  paths.filter(path => is_directly_in(list, path))
+}
+
+pub spec fn is_directly_in(list: [Step], path: [Step]) -> Bool {
+  path.size == list.size + 1 and path[..list.size] == list
+}
+
+// Whether the fields that other writers still own are in their earlier order.
+pub spec fn Table.keeps_others_order(self, earlier: Table, writer: Str) -> Bool {
+  every_pair(
+    earlier.fields.keys().filter(path => @has_other_owner(path, writer)),
+    (a, b) => @precedes(a, b),
+  )
+}
+
 // Whether this holds of each element and each later one.
 pub spec fn every_pair<T: Exact>(list: [T], holds: fn(T, T) -> Bool) -> Bool {
   every j in 0..list.size {

@@ -348,6 +348,89 @@ proof fn only_own_items_move(
   }
 }
 
+// These follow from what `Table.submit` claims.
+
+pub proof fn unshared_lists_are_as_declared(table: Table, writer: Str, declaration: Declaration) {
+  require table.follows(writer, declaration), table.orders_own_items(writer, declaration)
+  claim table.has_unshared_lists_as_declared(writer, declaration)
+
+  prove every list, value in declaration.values {
+    if list.size > 0 and value == :keyed_list and not table.has_other_owner(list, writer) {
+      contents_of(list, table.fields.keys()) == contents_of(list, declaration.values.keys())
+    }
+  } by {
+    list_is_as_declared(table, list, writer, declaration)
+  }
+}
+
+proof fn list_is_as_declared(table: Table, list: FieldPath, writer: Str, declaration: Declaration) {
+  spec items = contents_of(list, table.fields.keys())
+  spec declared = contents_of(list, declaration.values.keys())
+
+  require table.follows(writer, declaration), table.orders_own_items(writer, declaration)
+  require list.size > 0,
+    table.value_at(list) == :keyed_list,
+    not table.has_other_owner(list, writer)
+
+  claim items == declared
+
+  prove every path, _ in table.fields {
+    if is_directly_in(list, path) {
+      table.is_own_item(path, writer) and declaration.values.has(path)
+    }
+  } by {
+    prove encloses(table.fields.get(path[..list.size]), path[list.size], table.fields[path])
+  }
+
+  keys_are_in_order(table)
+  pairs_of_filter(
+    table.fields.keys(),
+    path => is_directly_in(list, path),
+    (a, b) => table.precedes(a, b),
+  )
+  pairs_of_filter(
+    declaration.values.keys(),
+    path => is_directly_in(list, path),
+    (a, b) => table.precedes(a, b),
+  )
+  prove every_pair(items, (a, b) => table.precedes(a, b))
+  prove every_pair(declared, (a, b) => table.precedes(a, b))
+  prove every path in items { declared.has(path) }
+  prove every path in declared { items.has(path) }
+  same_members_sorted(items, declared, (a, b) => table.precedes(a, b))
+}
+
+pub proof fn others_keep_their_order(
+  before: Table,
+  after: Table,
+  writer: Str,
+  declaration: Declaration,
+) {
+  require after.keeps_order(before, writer, declaration)
+  require after.takes_only_overwritten(before, writer, declaration)
+  claim after.keeps_others_order(before, writer)
+
+  prove every path in before.fields.keys() {
+    if after.has_other_owner(path, writer) { before.is_kept(path, writer, declaration) }
+  }
+
+  pairs_of_join(
+    before.fields.keys().filter(path => before.is_kept(path, writer, declaration)),
+    declaration.values.keys().filter(path => not before.fields.has(path)),
+    (a, b) => after.is_own_item(a, writer) or after.is_own_item(b, writer) or after.precedes(a, b),
+  )
+  pairs_of_filter(
+    before.fields.keys(),
+    path => before.is_kept(path, writer, declaration),
+    (a, b) => after.is_own_item(a, writer) or after.is_own_item(b, writer) or after.precedes(a, b),
+  )
+  pairs_of_filter(
+    before.fields.keys(),
+    path => after.has_other_owner(path, writer),
+    (a, b) => after.precedes(a, b),
+  )
+}
+
 // These are about any list.
 
 proof fn index_in_filter<T: Exact>(xs: [T], keep: fn(T) -> Bool) {
