@@ -45,10 +45,11 @@ fn Table.declared_items(self, earlier: Table, writer: Str, declaration: Declarat
   spec var done = 0
   for path, _ in declaration.values {
     invariant done == declaration.values.size - _rest.size()
+
+    // There's an Item for each item among the paths so far.
     invariant @describes_all(items, item_paths(declaration.values.keys()[..done]), earlier, writer)
 
     if path.last() is some(:item(_)) { items.push(@item_at(path, earlier, writer)) }
-    prove declaration.values.keys()[..done + 1] == declaration.values.keys()[..done] + [path]
     spec done += 1
   }
 
@@ -112,6 +113,7 @@ fn field_ranks(field_count: Size, items: [Item]) -> List<Int> {
   ranks
 }
 
+// Gives one list's items their ranks, among those of all the table's fields.
 fn rank_list(edit ranks: [Int], items: [Item]) {
   proved require are_valid(items), every item in items { item.position < ranks.size }
   proved require every a in items {
@@ -131,9 +133,6 @@ fn rank_list(edit ranks: [Int], items: [Item]) {
   wanted = item_ranks(items)
   for at, item in items {
     invariant every done in 0..at { ranks[items[done].position] == wanted[done] }
-    invariant every position, rank in ranks {
-      rank == (old ranks)[position] or any each in items { each.position == position }
-    }
 
     ranks[item.position] = wanted[at]
   }
@@ -182,8 +181,6 @@ fn traded_ranks(items: [Item]) -> List<Int> {
       }
     }
 
-    invariant own_ranks_rise(ranks, items[..at])
-
     if item.standing == :own {
       ranks.push(rank_at(places[taken]))
       taken += 1
@@ -205,6 +202,7 @@ fn place_new_items(edit ranks: [Int], items: [Item]) {
   floors = floors_of(ranks, items)
   var ahead_of_next = Int.max_value(), ceiling = Int.max_value()
   for at, item in reverse items {
+    // The later items are in order, and there's room below the ceiling for the earlier ones.
     invariant moves_only_new(ranks, old ranks, items) and are_ranked_from(ranks, items, at)
     invariant every later in at..items.size { is_ahead_of(ceiling, ranks[later], items[later]) }
     invariant every earlier in 0..at {
@@ -228,11 +226,6 @@ fn floors_of(ranks: [Int], items: [Item]) -> List<Int> {
 
   var floors = List<Int>(), floor = Int.min_value()
   for at, item in items {
-    invariant floors.size == at and are_floors(floors, ranks, items)
-    invariant every earlier in 0..at {
-      floors[earlier] <= floor and if items[earlier].standing == :own { ranks[earlier] < floor }
-    }
-
     invariant every later in at..items.size {
       if items[later].standing == :own { floor < ranks[later] }
     }

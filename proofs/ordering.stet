@@ -81,11 +81,8 @@ proof fn places_rise(items: [Item], places: [Size]) {
     }
   }
 
-  pairs_of_filter(items, item => item.standing == :own, (a, b) => a.position != b.position)
   index_in_filter(items, item => item.standing == :own)
-  permutation_distinct(places, own.map(item => item.position), place => place)
   if is_in_table_order(items, :own) {
-    pairs_of_filter(items, item => item.standing == :own, (a, b) => a.position < b.position)
     permutation_sorted(places, own.map(item => item.position), (a, b) => a < b)
   }
 }
@@ -142,19 +139,6 @@ proof fn one_list_of(items: [Item], id: [Step], list: [Item]) {
       }
     }
   }
-
-  pairs_of_filter(items, item => item.list == id, (a, b) => a.position != b.position)
-  pairs_of_filter(
-    items,
-    item => item.list == id,
-    (a, b) => a.standing != :new or b.standing != :new or a.position < b.position,
-  )
-  pairs_of_filter(
-    items,
-    item => item.list == id,
-    (a, b) => not are_rivals(a, b) or a.position < b.position,
-  )
-  index_in_filter(items, item => item.list == id)
 }
 
 // These tie items and ranks to a table.
@@ -236,15 +220,7 @@ proof fn same_fields(before: Map<FieldPath, Field>, after: Map<FieldPath, Field>
   claim every path: FieldPath { identical(after.get(path), before.get(path)) }
 
   prove every path: FieldPath { identical(after.get(path), before.get(path)) } by {
-    if before.position(path) is some(position) {
-      prove order.has(position)
-      if order.find(position) is some(at) {
-        prove after.key_at(at) == path
-        prove after.position(path) == at
-      }
-    } else if after.position(path) is some(at) {
-      prove before.key_at(order[at]) == path
-    }
+    if before.position(path) is some(position) { prove order.has(position) }
   }
 }
 
@@ -253,16 +229,6 @@ proof fn ready_to_order(earlier: Table, merged: Table, writer: Str, declaration:
   claim merged.is_ready_to_order(earlier, declaration)
 
   keys_are_in_order(merged)
-  pairs_of_join(
-    earlier.fields.keys().filter(path => earlier.is_kept(path, writer, declaration)),
-    declaration.values.keys().filter(path => not earlier.fields.has(path)),
-    (a, b) => merged.precedes(a, b),
-  )
-  pairs_of_filter(
-    declaration.values.keys(),
-    path => not earlier.fields.has(path),
-    (a, b) => merged.precedes(a, b),
-  )
 }
 
 proof fn keys_are_in_order(table: Table) {
@@ -320,12 +286,6 @@ proof fn own_items_are_ordered(
   claim after.orders_own_items(writer, declaration)
 
   prove every_pair(item_paths(declaration.values.keys()), (a, b) => after.orders_pair(a, b, writer))
-
-  pairs_of_filter(
-    declaration.values.keys(),
-    path => path.last() is some(:item(_)),
-    (a, b) => after.orders_pair(a, b, writer),
-  )
 }
 
 proof fn only_own_items_move(
@@ -342,10 +302,6 @@ proof fn only_own_items_move(
     after.is_ranked(before, ranks),
     ranks.size == before.fields.size
   claim after.moves_only_own_items(before, writer)
-
-  prove every position, rank in ranks {
-    rank == 2 * position or after.is_own_item(before.fields.key_at(position), writer)
-  }
 }
 
 // These follow from what `Table.submit` claims.
@@ -378,8 +334,6 @@ proof fn list_is_as_declared(table: Table, list: FieldPath, writer: Str, declara
     if is_directly_in(list, path) {
       table.is_own_item(path, writer) and declaration.values.has(path)
     }
-  } by {
-    prove encloses(table.fields.get(path[..list.size]), path[list.size], table.fields[path])
   }
 
   keys_are_in_order(table)
@@ -388,12 +342,6 @@ proof fn list_is_as_declared(table: Table, list: FieldPath, writer: Str, declara
     path => is_directly_in(list, path),
     (a, b) => table.precedes(a, b),
   )
-  pairs_of_filter(
-    declaration.values.keys(),
-    path => is_directly_in(list, path),
-    (a, b) => table.precedes(a, b),
-  )
-  prove every_pair(items, (a, b) => table.precedes(a, b))
   prove every_pair(declared, (a, b) => table.precedes(a, b))
   prove every path in items { declared.has(path) }
   prove every path in declared { items.has(path) }
@@ -452,16 +400,10 @@ proof fn pairs_of_filter<T: Exact>(xs: [T], keep: fn(T) -> Bool, holds: fn(T, T)
   claim every_pair(xs.filter(keep), holds)
     == every_pair(xs, (a, b) => not keep(a) or not keep(b) or holds(a, b))
 
-  if xs.size > 0 {
-    pairs_of_filter(xs[..xs.size - 1], keep, holds)
-    filter_is(xs[..xs.size - 1], keep)
-  }
+  if xs.size > 0 { pairs_of_filter(xs[..xs.size - 1], keep, holds) }
 }
 
 proof fn pairs_of_join<T: Exact>(xs: [T], ys: [T], holds: fn(T, T) -> Bool) {
   require every_pair(xs + ys, holds)
   claim every_pair(xs, holds) and every_pair(ys, holds)
-
-  prove every at, x in xs { identical((xs + ys)[at], x) }
-  prove every at, y in ys { identical((xs + ys)[xs.size + at], y) }
 }
