@@ -48,6 +48,20 @@ demo/main.stet is a longer example.
 
 A SharedRecord is a plain value, and the package does no I/O. If writers run at the same time, put your load, submit and save under one lock or transaction.
 
+## The order of a keyed list
+An accepted submission orders each keyed list that it declares, at any depth, once the items that it removes are gone:
+1. The items that you alone own take your declared order. They trade places among themselves, around the other items.
+2. Each new item goes just ahead of the item that follows it in your declaration, or as near there as it can while the items that you alone own, new ones included, stay in your order. One that nothing follows goes last.
+
+So if the list is [a, x, b], where `x` is another writer's, your [b, m, n, a, z] leaves [b, x, m, n, a, z].
+
+You can count on these:
+- **A list that only you write comes out in exactly the order that you declare.**
+- **Items that other writers still own keep their order among themselves,** whatever you submit.
+- Order never conflicts, and force has no say in it. A saved record is restored in its saved order.
+
+You can't move an item that you share, so your own may end up on either side of it. Once its other owners let go, it takes your order the next time that you submit. The members of an object and the entries of a set keep their places, and new ones go last.
+
 ## Sets, whole objects and defaults
 ```stet
 import acme/fieldowners { Conflicts, KeyedList, Place, SharedRecord }
@@ -95,18 +109,18 @@ for writer in Set.of(before.ownership().values().flat_map(owners => owners)) {
 }
 ```
 
-Members, items and entries come in the order that they're submitted, which may not be their old one. A part is invalid if its items lack a new key or share one, or if a new set has a repeat or another kind of entry. Parts conflict if writers had different pieces of an object or a list that's now owned whole. Forcing would drop the others' pieces, so edit those parts by hand, until each has the same value there or leaves it out.
+Members, items and entries are ordered as for any other submissions, so they may not keep their old order. A part is invalid if its items lack a new key or share one, or if a new set has a repeat or another kind of entry. Parts conflict if writers had different pieces of an object or a list that's now owned whole. Forcing would drop the others' pieces, so edit those parts by hand, until each has the same value there or leaves it out.
 
 ## What counts as a field
 - **Each member of an object,** such as `limits.cpu`. A name that isn't a plain word is quoted, as in `labels."app.io/name"`. The object is a field too, which everyone who declares it shares.
-- **Each item of a keyed list,** such as `containers[name="web"]`, and each of its members. `KeyedList { at: ["containers", "ports"], key: ["port", "protocol"] }` keys the ports of every container by two members. In `at`, `"*"` stands for any one member. Each item has to be an object with a different key, made of strings, numbers or booleans. Items keep their places, and new ones go at the end, so don't key a list whose order matters.
+- **Each item of a keyed list,** such as `containers[name="web"]`, and each of its members. `KeyedList { at: ["containers", "ports"], key: ["port", "protocol"] }` keys the ports of every container by two members. In `at`, `"*"` stands for any one member. Each item has to be an object with a different key, made of strings, numbers or booleans.
 - **Each entry of a set,** such as `finalizers[="backup"]` or `open[=80]`. The set is a field too, even when it's empty. Entries have to be different strings, numbers or booleans. They keep their places, and new ones go at the end. A list that also matches a `KeyedList` is keyed.
 - **An object that's owned whole is one field,** and comes back with its members sorted by name. No rule applies inside it. If its place is a keyed list's, each item is one field, which still needs its key. Any other value there, including a set, is unaffected.
 - **Any other list is one field,** and so is a null, which is an ordinary value and not a deletion.
 
 Values are compared by meaning and stored in one spelling, so `1.0` agrees with `1` and comes back as `1`. No number is rounded, but an integer of over 21 digits comes back with an exponent, as in `1e+21`, which many readers round or refuse. So make such an id a string. A declaration may be 100 levels deep.
 
-Time and memory grow with the total length of the record's paths, in which a long name or key counts again for each field inside it. So a declaration is refused with `json.Error` if its paths add up to more than `max_path_bytes`, which is 32 MB by default. A submission takes about 1 ms on 1,000 fields, and 0.6 s on 400,000. Fields that are 100 levels deep take about 60 times as long, and 10 KB each. So if you don't trust your writers, also limit their number, and the size of their names and declarations.
+Time and memory grow with the total length of the record's paths, in which a long name or key counts again for each field inside it. So a declaration is refused with `json.Error` if its paths add up to more than `max_path_bytes`, which is 32 MB by default. A submission takes about 1 ms on 1,000 fields, and 0.6 s on 400,000, or up to 1 s if it moves items. Fields that are 100 levels deep take about 60 times as long, and 10 KB each. So if you don't trust your writers, also limit their number, and the size of their names and declarations.
 
 ## What's proved
 These are proved of the calls above, for every call that returns. That none of them panics or runs forever isn't proved.
@@ -120,7 +134,10 @@ These are proved of the calls above, for every call that returns. That none of t
 - A field that's left out keeps its value while another writer owns it, unless something around it is replaced by force. With no other owner, it's removed.
 - Another writer's entry stays in its set, and stays theirs, unless another kind of value is forced over the set or over something around it.
 - An object that's owned whole has no fields inside it. After each submission, every owner of it has either just declared that value, or owned that same value before. So it's never a blend.
-- The fields that stay keep their order, and new ones go after them.
+- In each keyed list that's declared, the items that the writer alone owns are in their declared order. If the list has no other owner, it has just the declared items, in that order.
+- The fields that other writers still own, including items, keep their order among themselves.
+- Apart from the items that the writer alone owns, the fields that stay keep their order, and new ones go after them.
+- A submission that changes only the order of its writer's fields is accepted, and changes no value or owner.
 - Submitting an accepted declaration again, with the same limit, succeeds, and `record()` and `ownership()` return what they did.
 - Every field has an owner, and its owners own everything around it.
 
@@ -140,7 +157,8 @@ These are proved of the calls above, for every call that returns. That none of t
 - Two numbers, or two values that are owned whole, count as equal when `json.normalize` spells them alike. That this means the same value is only tested. That a number in a key has only digits, signs, a point and an "e" is checked on every call.
 - Which JSON is refused, and what the error says, is only tested. That includes refusing two items with one key or two equal entries, and accepting a valid declaration that's within the limit. Also only tested are the defaults of `force` and `max_path_bytes`, the path and problem in a `Mismatch`, and the wording of messages.
 - It's only tested that leaving out a default and writing it out give the same values, and so the same owners and conflicts.
-- It's only tested that a declaration's new fields are in the order of its text, with an item's defaults last, and that an item keeps its key through later submissions.
+- Just where a writer's own items go among those that others own is only tested. That covers which places they trade, and how near a new item gets to the one that follows it.
+- It's only tested that a declaration's fields are read in the order of its text, with an item's defaults last, and that an item keeps its key through later submissions.
 - It's only tested that `record()` is valid JSON which reads back as the same fields. So the same goes for `restore` accepting what was saved, and for `owned_by` being safe to submit again.
 
 Besides examples, the tests run generated submissions from three writers against a plain model, with names and keys that are easily confused, under each mix of the rules (tests/model.tests). They also try every short string of awkward characters as a key, an entry and a name, and every ownership of a small record by two writers.
