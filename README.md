@@ -120,7 +120,7 @@ Members, items and entries are ordered as for any other submissions, so they may
 
 Values are compared by meaning and stored in one spelling, so `1.0` agrees with `1` and comes back as `1`. No number is rounded, but an integer of over 21 digits comes back with an exponent, as in `1e+21`, which many readers round or refuse. So make such an id a string. A declaration may be 100 levels deep.
 
-Time and memory grow with the total length of the record's paths, in which a long name or key counts again for each field inside it. So a declaration is refused with `json.Error` if its paths add up to more than `max_path_bytes`, which is 32 MB by default. A submission takes about 1 ms on 1,000 fields, and 0.6 s on 400,000, or up to 1 s if it moves items. Fields that are 100 levels deep take about 60 times as long, and 10 KB each. So if you don't trust your writers, also limit their number, and the size of their names and declarations.
+Time and memory grow with the total length of the record's paths, in which a long name or key counts again for each field inside it. So a declaration is refused with `json.Error` if its paths add up to more than `max_path_bytes`, which is 32 MB by default. A submission takes about 1 ms on 1,000 fields, and 0.6 s on 400,000, or about half as long again if it moves items. Fields that are 100 levels deep take about 60 times as long, and 10 KB each. So if you don't trust your writers, also limit their number, and the size of their names and declarations.
 
 ## What's proved
 These are proved of the calls above, for every call that returns. That none of them panics or runs forever isn't proved.
