@@ -134,31 +134,37 @@ These are proved of the calls above, for every call that returns. That none of t
 - A field that's left out keeps its value while another writer owns it, unless something around it is replaced by force. With no other owner, it's removed.
 - Another writer's entry stays in its set, and stays theirs, unless another kind of value is forced over the set or over something around it.
 - An object that's owned whole has no fields inside it. After each submission, every owner of it has either just declared that value, or owned that same value before. So it's never a blend.
-- In each keyed list that's declared, the items that the writer alone owns are in their declared order. If the list has no other owner, it has just the declared items, in that order.
-- The fields that other writers still own, including items, keep their order among themselves.
-- Apart from the items that the writer alone owns, the fields that stay keep their order, and new ones go after them.
-- A submission that changes only the order of its writer's fields is accepted, and changes no value or owner.
-- Submitting an accepted declaration again, with the same limit, succeeds, and `record()` and `ownership()` return what they did.
+- Repeating an accepted submission straight away, with the same `max_path_bytes`, succeeds and changes neither `record()` nor `ownership()`.
 - Every field has an owner, and its owners own everything around it.
 
+**Order** (fieldowners.stet, ownership.stet and ordering.stet)
+
+These are proved for the order in which a declaration's fields were read. That this is the order of its JSON text, with an item's defaults last, is only tested.
+- In each keyed list that's declared, the items that the writer alone owns are in their declared order. If the list has no other owner, it has just the declared items, in that order.
+- Items that other writers still own keep their order among themselves.
+- An object's members and a set's entries keep their order, and new ones go last.
+- A submission that only reorders its writer's members, keyed items or set entries is accepted, and changes no value or owner.
+
 **What goes in** (json_text.stet, rules.stet, keys.stet, defaults.stet and spelling.stet)
-- A declaration that's accepted has a field for each member, keyed item and set entry of its JSON text that isn't inside something owned whole, with the value that the text has there. Its only other fields are the defaults that its items leave out. An item that's owned whole has those in its value.
-- Its paths add up to no more than `max_path_bytes`.
+- Each member, keyed item and set entry of an accepted declaration becomes a field, unless it's inside something owned whole. The field's value is read from that place in the text.
+- The only other fields are the defaults that items leave out. An item that's owned whole has those in its value.
+- An accepted declaration's paths add up to no more than `max_path_bytes`.
 - A list is keyed by the first `KeyedList` that matches it. If none does, it's a set exactly when it's at a set's place.
 - Two items of a list are the same item exactly when every member of their keys is equal, once defaults are filled in. Two entries are the same exactly when they're equal. Strings are compared exactly, and a string never equals a number or a boolean.
 
 **What comes out** (fields.stet, writing.stet and restoring.stet)
 - No two paths are spelled alike.
 - `ownership()` has a row for each field, with just its owners, and no other rows. Rows and owners are sorted.
-- `record()` is what a plain, slow writer makes of the fields: each one inside its parent, in the order that they're kept. `owned_by` is the same for one writer's fields.
+- `record()` writes out every field and no others, each inside its parent, in the record's order. `owned_by` does the same for one writer's fields.
 - `restore` returns the fields of the JSON that it's given, with the owners that it's given. If that JSON can be read, it fails with `Mismatch` exactly when a field has no owner, a row has no field, or an owner has no name or doesn't own what's around its field or all of its item's key.
 
 **Where the proofs stop**
-- Two numbers, or two values that are owned whole, count as equal when `json.normalize` spells them alike. That this means the same value is only tested. That a number in a key has only digits, signs, a point and an "e" is checked on every call.
+- Values are stored and compared as `json.normalize` spells them. That goes for a member's string, number, boolean or null, for anything owned whole, and for a number in a key or a set. It's only tested that this keeps a value intact, with no number rounded, and that two values are spelled alike just when they're equal.
+- That a number in a key or a set is spelled with only digits, signs, a point and an "e" is checked on every call.
 - Which JSON is refused, and what the error says, is only tested. That includes refusing two items with one key or two equal entries, and accepting a valid declaration that's within the limit. Also only tested are the defaults of `force` and `max_path_bytes`, the path and problem in a `Mismatch`, and the wording of messages.
 - It's only tested that leaving out a default and writing it out give the same values, and so the same owners and conflicts.
 - Just where a writer's own items go among those that others own is only tested. That covers which places they trade, and how near a new item gets to the one that follows it.
-- It's only tested that a declaration's fields are read in the order of its text, with an item's defaults last, and that an item keeps its key through later submissions.
-- It's only tested that `record()` is valid JSON which reads back as the same fields. So the same goes for `restore` accepting what was saved, and for `owned_by` being safe to submit again.
+- It's only tested that an item keeps its key through later submissions.
+- It's only tested that `record()` is valid JSON which reads back as the same fields. So it's also only tested that `restore` accepts what was saved and keeps its order, and that `owned_by` is safe to submit again.
 
 Besides examples, the tests run generated submissions from three writers against a plain model, with names and keys that are easily confused, under each mix of the rules (tests/model.tests). They also try every short string of awkward characters as a key, an entry and a name, and every ownership of a small record by two writers.
