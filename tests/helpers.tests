@@ -34,6 +34,11 @@ pub fn awkward_texts(length: Size) -> List<Text> {
   [Text("")] + `aA1 é.[]=,"\`.char_list().flat_map(first => shorter.map(rest => "{first}{rest}"))
 }
 
+// Returns a declaration with an item for each word.
+pub fn env(names: Str) -> Text {
+  `{"env":[` + names.words().map(name => "\{\"name\":\"{name}\"}").join(",") + "]}"
+}
+
 // A plain, slow way to order a keyed list. `kept` is the list once the removed items are gone, and
 // `theirs` has the items that other writers still own.
 pub fn plain_order(kept: [Text], declared: [Text], theirs: [Text]) -> List<Text> {

@@ -1,8 +1,8 @@
 // Moves a saved record to new rules, as README.md says to.
 
-import fieldowners { Conflict, Conflicts, KeyedList, Mismatch, Ownership, SharedRecord }
+import fieldowners { Conflict, Conflicts, KeyedList, Mismatch, Ownership, Place, SharedRecord }
 import json
-import ./helpers { rows }
+import ./helpers { env, rows }
 
 // This was saved before there were sets, whole objects or defaults.
 const saved_record = `{"tags":["x"],"ports":[{"port":80}],"selector":{"b":1,"a":2}}`
@@ -12,20 +12,30 @@ const saved_ownership = `{"ports":["ann"],"ports[port=80]":["ann"],"ports[port=8
 
 const old_lists: List<KeyedList> = [KeyedList { at: ["ports"], key: ["port"] }]
 
+const new_lists: List<KeyedList> = [
+  KeyedList { at: ["ports"], key: ["port", "protocol"], defaults: [("protocol", :text("TCP"))] },
+]
+
 fn saved() -> SharedRecord {
   SharedRecord.restore(saved_record, json.decode<Ownership>(saved_ownership), old_lists)
 }
 
-fn moved(before: SharedRecord) -> SharedRecord {
-  lists = [
-    KeyedList { at: ["ports"], key: ["port", "protocol"], defaults: [("protocol", :text("TCP"))] },
-  ]
-  var after = SharedRecord.new(lists, sets: [["tags"]], whole_objects: [["selector"]])
+fn move_to(
+  before: SharedRecord,
+  keyed_lists: List<KeyedList>,
+  sets: List<Place> = [],
+  whole_objects: List<Place> = [],
+) -> SharedRecord {
+  var after = SharedRecord.new(keyed_lists, sets, whole_objects)
   for writer in Set.of(before.ownership().values().flat_map(owners => owners)) {
     after = after.submit(writer, before.owned_by(writer))
   }
 
   after
+}
+
+fn moved(before: SharedRecord) -> SharedRecord {
+  move_to(before, new_lists, sets: [["tags"]], whole_objects: [["selector"]])
 }
 
 test "an old save loads under its own rules, and not under rules that change its paths" {
@@ -60,4 +70,49 @@ test "a blended object can't become whole, nor a list with a repeat a set" {
 
   repeating = SharedRecord.new().submit("ann", `{"tags":["x","x"]}`)
   expect moved(repeating) fails json.Error { path: "tags[1]", .. }
+}
+
+test "a longer key can't split an item, so its owners have to agree on that key first" {
+  whole_port = `{"ports":[{"port":53,"protocol":"UDP","open":true}]}`
+  before = SharedRecord.new(old_lists)
+    .submit("ann", `{"ports":[{"port":53,"protocol":"UDP"}]}`)
+    .submit("bot", `{"ports":[{"port":53,"open":true}]}`)
+  expect move_to(before, new_lists) fails
+
+  after = move_to(before.submit("bot", whole_port), new_lists)
+  expect after.record() == whole_port
+  expect rows(after) == [
+    `ports: ann bot`,
+    `ports[port=53,protocol="UDP"]: ann bot`,
+    `ports[port=53,protocol="UDP"].open: bot`,
+    `ports[port=53,protocol="UDP"].port: ann bot`,
+    `ports[port=53,protocol="UDP"].protocol: ann bot`,
+  ]
+}
+
+test "a list whose rule didn't change keeps its order and its owners" {
+  lists = [KeyedList { at: ["env"], key: ["name"] }]
+  empty = SharedRecord.new(lists)
+  before = each(
+    empty.submit("zed", env("HOST URL")).submit("ann", env("URL")).submit("bot", env("HOST")),
+    empty.submit("zed", env("HOST")).submit("ann", env("URL")),
+  )
+
+  after = move_to(before, lists, sets: [["tags"]])
+  expect after.record() == env("HOST URL") and rows(after) == rows(before)
+}
+
+test "a move only fills in defaults and sorts what's owned whole, and can then be saved" {
+  zeds = `{"tags":["b","a"],"selector":{"y":1,"x":2},`
+    + `"ports":[{"port":443},{"port":80,"protocol":"TCP"}]}`
+  anns = `{"n":1,"ports":[{"port":80,"open":true}]}`
+  after = moved(SharedRecord.new(old_lists).submit("zed", zeds).submit("ann", anns))
+  expect after.record()
+    == `{"tags":["b","a"],"selector":{"x":2,"y":1},`
+      + `"ports":[{"port":443,"protocol":"TCP"},{"port":80,"protocol":"TCP","open":true}],"n":1}`
+  expect rows(after).has(`ports[port=80,protocol="TCP"].protocol: ann zed`)
+
+  restored =
+    SharedRecord.restore(after.record(), after.ownership(), new_lists, [["tags"]], [["selector"]])
+  expect restored.record() == after.record() and rows(restored) == rows(after)
 }

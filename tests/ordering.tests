@@ -1,12 +1,7 @@
 import fieldowners { KeyedList, Place, SharedRecord }
-import ./helpers { has_same_order, owners, plain_order }
+import ./helpers { env, has_same_order, owners, plain_order }
 
 const keyed_lists: List<KeyedList> = [KeyedList { at: ["env"], key: ["name"] }]
-
-// Returns a declaration with an item for each word.
-fn env(names: Str) -> Text {
-  `{"env":[` + names.words().map(name => "\{\"name\":\"{name}\"}").join(",") + "]}"
-}
 
 // Items are ordered alike whether or not they're owned whole.
 fn each_whole_objects() -> List<Place> {
