@@ -20,7 +20,7 @@ fn saved() -> SharedRecord {
   SharedRecord.restore(saved_record, json.decode<Ownership>(saved_ownership), old_lists)
 }
 
-fn move_to(
+pub fn move_to(
   before: SharedRecord,
   keyed_lists: List<KeyedList>,
   sets: List<Place> = [],
