@@ -18,6 +18,7 @@
 12. Leaving out a key's default and writing it out give the same fields, values, owners and conflicts.
 13. Once my submission is accepted, the items of a keyed list that I alone own are in the order that I declared. So a list that only I write is in exactly that order.
 14. Items that other writers still own keep their order among themselves, whatever I submit.
+15. Moving to new rules is refused, or it leaves my record with the same items, entries and values, in the same order, apart from defaults and the sorting inside what's owned whole.
 
 ## Other rules
 - A writer that shares a field can't change it unforced, any more than a stranger can.
@@ -39,4 +40,6 @@
 - `max_path_bytes` is for one declaration, so a record may have more. `restore` takes a record with any amount that its ownership lists, and fails with `json.Error` once it has read 32 MB more than that.
 - `restore` refuses a field that has no owner, but can't tell that a value was edited by hand. The edited value belongs to the field's owners.
 - A saved record doesn't say what its rules were. `restore` accepts other rules if they give it the same paths, as with a new default for a member that's already in the key.
-- The message of `Conflicts` has paths, with their items' keys and their sets' entries, and owners, but no other values.
+- A move takes the writers' parts in the order of their names, and reports the first that's invalid or conflicts with earlier ones. An invalid part's error names its writer, and its path counts the items of that part.
+- If the new rules can read each part but not the record, a move fails with `json.Error`, and not `PartsDiffer`. That includes a record with over 32 MB more of paths than its parts add up to.
+- The messages of `Conflicts` and `PartsDiffer` have paths, with their items' keys and their sets' entries, and a conflict's owners, but no other values.

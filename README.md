@@ -43,6 +43,7 @@ demo/main.stet is a longer example.
 | `ownership()` | A Map from each field's path to its owners, which `json.encode` can save. |
 | `owned_by(writer)` | The part of the record that a writer owns, as JSON, to edit and submit again. |
 | `SharedRecord.restore(record, ownership, keyed_lists, sets, whole_objects)` | The SharedRecord that those came from, given the same rules. |
+| `move_to(keyed_lists, sets, whole_objects, max_path_bytes)` | The same record under [new rules](#moving-a-saved-record-to-new-rules), which replace all of its old ones. |
 
 `submit` fails with `Conflicts`, whose `fields` have the `path` and `owners` of all that force would take. It fails with `json.Error` for an invalid declaration, whose `public_message()` says where and why, and with `UnnamedWriter` for an empty name. `restore` fails with `Mismatch` if the ownership doesn't fit the record.
 
@@ -99,17 +100,22 @@ A `Place` names the members that lead to a value, as a `KeyedList`'s `at` does. 
 A default is `:text("TCP")`, `:number("80")` or `:bool(true)`. An item that leaves the member out is read as though it ended with it, so the member is in the record and the writer owns it. A null there is still refused. An empty place, or a default for a member that isn't in the key, panics.
 
 ### Moving a saved record to new rules
-`restore` refuses a saved ownership under rules that give the record other paths. So restore it under its old rules, submit each writer's part to a new record, and save that:
+`restore` refuses a saved ownership under rules that give the record other paths. So restore it under its old rules, move it to all of the new ones, and save that:
 
 ```stet
 before = SharedRecord.restore(record, ownership, old_keyed_lists)
-var after = SharedRecord.new(keyed_lists, sets, whole_objects)
-for writer in Set.of(before.ownership().values().flat_map(owners => owners)) {
-  after = after.submit(writer, before.owned_by(writer))
-}
+after = before.move_to(keyed_lists, sets, whole_objects)
 ```
 
-Members, items and entries are ordered as for any other submissions, so they may not keep their old order. A part is invalid if its items lack a new key or share one, or if a new set has a repeat or another kind of entry. Parts conflict if writers had different pieces of an object or a list that's now owned whole. Forcing would drop the others' pieces, so edit those parts by hand, until each has the same value there or leaves it out.
+**A move is refused, or it leaves the same items, entries and values, in the same order,** except that defaults are filled in, and members are sorted inside anything that's now owned whole. Each writer owns just what its own part, as `owned_by` returned it, declares under the new rules. Submitting those parts to a new record yourself isn't safe, since that can split an item or reorder a list.
+
+| A move fails with | If, under the new rules | For example |
+|-|-|-|
+| `json.Error` | A part or the record is invalid, or one part's paths exceed `max_path_bytes`. | Items lack a new key or share one, or a new set has a repeat or another kind of entry. |
+| `Conflicts` | Two parts conflict. | Writers had different pieces of an object or a list that's now owned whole. |
+| `PartsDiffer` | The parts don't add up to the record. Its `path` is a field where they differ. | A key gains `protocol`, which defaults to TCP, and one owner of a UDP port leaves it out. |
+
+To get past a refusal, have those writers submit parts that agree, still under the old rules, and move the record again.
 
 ## What counts as a field
 - **Each member of an object,** such as `limits.cpu`. A name that isn't a plain word is quoted, as in `labels."app.io/name"`. The object is a field too, which everyone who declares it shares.

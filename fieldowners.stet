@@ -16,6 +16,7 @@ import ./defaults
 import ./fields { FieldPath, path_spelling, spell_path }
 import ./json_text { is_declared_by }
 import ./keys
+import ./moving { with_owners_from }
 import ./ownership {
   Blocked, Field, Table, entries_stay, lists_owners, nothing_is_blended, others_keep_their_order,
   unshared_lists_are_as_declared,
@@ -73,6 +74,10 @@ UnnamedWriter is Shown {
 // Says at which `path` an ownership table doesn't fit its record, and what the `problem` is.
 pub type Mismatch = restoring.Mismatch
 pub type MismatchProblem = restoring.Problem
+
+// A move's refusal, since under the new rules the writers' parts don't add up to the record. `path`
+// is a field that they disagree on, as those rules spell it.
+pub type PartsDiffer = moving.PartsDiffer
 
 // Each field has its whole path, so a long name counts again for each field inside it, and 1 MB of
 // JSON can have 25 GB of paths. This is enough for 320,000 fields with paths of 100 bytes.
@@ -258,6 +263,47 @@ fn SharedRecord.conflict_at(self, path: FieldPath, writer: Str) -> Conflict {
 
   others = @table.fields[path].owners.keys().filter(owner => owner != writer)
   Conflict { path: spell_path(path), owners: others.sorted() }
+}
+
+// Returns the record as these rules read it. It has the same values in the same order, except that
+// defaults are filled in, and members are sorted inside what's now owned whole. Each writer owns
+// what its part, as `owned_by` returns it, declares under these rules.
+//
+// It fails with Conflicts if the parts conflict under these rules, and with PartsDiffer if they add
+// up to another record. It fails with json.Error if a part or the record is invalid under them, or
+// if one part's paths add up to more than `max_path_bytes`.
+pub fn SharedRecord.move_to(
+  self,
+  take keyed_lists: List<KeyedList> = [],
+  take sets: List<Place> = [],
+  take whole_objects: List<Place> = [],
+  max_path_bytes: Size = default_max_path_bytes,
+) -> SharedRecord fails Conflicts | PartsDiffer | json.Error {
+  parts = @sum_of_parts(Rules { keyed_lists, sets, whole_objects }, max_path_bytes)
+  reread = read_record(@record(), parts.ownership(), parts.rules)
+  table = with_owners_from(reread, parts.table)
+  SharedRecord { rules: parts.rules, table }
+}
+
+// Submits each writer's part to an empty record that has these rules.
+fn SharedRecord.sum_of_parts(self, rules: Rules, max_path_bytes: Size) -> SharedRecord
+    fails Conflicts | json.Error {
+  var sum = SharedRecord { rules, table: Table.new() }
+  for writer in @table.writers() {
+    sum = sum.submit(writer, @owned_by(writer), force: false, max_path_bytes) catch refusal {
+      match refusal {
+        Conflicts(conflicts) => fail conflicts
+        UnnamedWriter(_) => panic("a field's owner has no name")
+        // The error's path counts items in the part, so it's no use without the writer's name.
+        json.Error(error) => fail json.Error {
+          ..error,
+          reason: "{error.reason}, in the part that {writer} owns",
+        }
+      }
+    }
+  }
+
+  sum
 }
 
 // Returns the record as JSON. Members and entries are in the order that they were added, and keyed

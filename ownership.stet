@@ -46,6 +46,13 @@ fn is_enclosed(fields: Map<FieldPath, Field>, path: [Step], field: Field) -> Boo
   }
 }
 
+// Returns everyone who owns a field, sorted.
+pub fn Table.writers(self) -> List<Text> {
+  var writers = Set<Text>()
+  for _, field in @fields { writers.add_all(field.owners) }
+  writers.keys().sorted()
+}
+
 // Returns the table with this declaration in place of the writer's last one.
 pub fn Table.submit(self, writer: Str, declaration: Declaration, force: Bool) -> Table
     fails Blocked {

@@ -1,8 +1,7 @@
 // Moves generated records from one mix of the rules to each of the others.
 
-import fieldowners { Conflicts, KeyedList, Place, SharedRecord }
+import fieldowners { Conflicts, KeyedList, PartsDiffer, Place, SharedRecord }
 import json
-import ./moving { move_to }
 
 // What `ports` is keyed by, if anything. A protocol in the key defaults to TCP.
 type PortKey = unkeyed | port | protocol | both
@@ -45,7 +44,17 @@ fn Rules.empty_record(self) -> SharedRecord {
 }
 
 fn Rules.moved(self, before: SharedRecord) -> SharedRecord {
-  move_to(before, @keyed_lists(), @sets(), @whole_objects())
+  before.move_to(@keyed_lists(), @sets(), @whole_objects())
+}
+
+fn Rules.restored(self, config: SharedRecord) -> SharedRecord {
+  SharedRecord.restore(
+    config.record(),
+    config.ownership(),
+    @keyed_lists(),
+    @sets(),
+    @whole_objects(),
+  )
 }
 
 // Each writer declares some of the same two ports, so that their parts often overlap.
@@ -150,10 +159,14 @@ test "a move gives the record as the new rules read it, just when its parts add 
     return
   }
 
-  if differences(sum, reread).is_empty() {
-    after = rules.moved(before)
-    expect after.record() == reread.record() and after.ownership() == sum.ownership()
-  } else {
-    expect rules.moved(before) fails
+  after = rules.moved(before) catch PartsDiffer(refusal) {
+    expect differences(sum, reread).has(refusal.path)
+    return
   }
+
+  expect differences(sum, reread).is_empty()
+  expect after.record() == reread.record() and after.ownership() == sum.ownership()
+
+  restored = rules.restored(after)
+  expect restored.record() == after.record() and restored.ownership() == after.ownership()
 }

@@ -57,3 +57,9 @@ test "a record that was saved is restored, however far past the default limit" {
   config = SharedRecord.new().submit("ann", inside_long_name(40), max_path_bytes: 50_000_000)
   expect SharedRecord.restore(config.record(), config.ownership()).record() == inside_long_name(40)
 }
+
+test "a record that's past the default limit is moved only with a higher one" {
+  config = SharedRecord.new().submit("ann", inside_long_name(40), max_path_bytes: 50_000_000)
+  expect config.move_to() fails json.Error { .. }
+  expect config.move_to(max_path_bytes: 50_000_000).record() == inside_long_name(40)
+}

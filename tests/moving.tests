@@ -1,6 +1,8 @@
 // Moves a saved record to new rules, as README.md says to.
 
-import fieldowners { Conflict, Conflicts, KeyedList, Mismatch, Ownership, Place, SharedRecord }
+import fieldowners {
+  Conflict, Conflicts, KeyedList, Mismatch, Ownership, PartsDiffer, Place, SharedRecord,
+}
 import json
 import ./helpers { env, rows }
 
@@ -20,22 +22,21 @@ fn saved() -> SharedRecord {
   SharedRecord.restore(saved_record, json.decode<Ownership>(saved_ownership), old_lists)
 }
 
-pub fn move_to(
-  before: SharedRecord,
-  keyed_lists: List<KeyedList>,
-  sets: List<Place> = [],
-  whole_objects: List<Place> = [],
-) -> SharedRecord {
-  var after = SharedRecord.new(keyed_lists, sets, whole_objects)
-  for writer in Set.of(before.ownership().values().flat_map(owners => owners)) {
-    after = after.submit(writer, before.owned_by(writer))
-  }
-
-  after
+fn moved(before: SharedRecord) -> SharedRecord {
+  before.move_to(new_lists, sets: [["tags"]], whole_objects: [["selector"]])
 }
 
-fn moved(before: SharedRecord) -> SharedRecord {
-  move_to(before, new_lists, sets: [["tags"]], whole_objects: [["selector"]])
+// Returns what the caller of a refused move is told.
+fn refusal(before: SharedRecord, keyed_lists: List<KeyedList>) -> Text {
+  _ = before.move_to(keyed_lists) catch failure {
+    return match failure {
+      Conflicts(conflicts) => conflicts.text()
+      PartsDiffer(difference) => difference.text()
+      json.Error(error) => error.public_message()
+    }
+  }
+
+  ""
 }
 
 test "an old save loads under its own rules, and not under rules that change its paths" {
@@ -77,9 +78,11 @@ test "a longer key can't split an item, so its owners have to agree on that key 
   before = SharedRecord.new(old_lists)
     .submit("ann", `{"ports":[{"port":53,"protocol":"UDP"}]}`)
     .submit("bot", `{"ports":[{"port":53,"open":true}]}`)
-  expect move_to(before, new_lists) fails
+  expect refusal(before, new_lists)
+    == "under the new rules, the writers' parts differ from the record at "
+      + `ports[port=53,protocol="UDP"].open`
 
-  after = move_to(before.submit("bot", whole_port), new_lists)
+  after = before.submit("bot", whole_port).move_to(new_lists)
   expect after.record() == whole_port
   expect rows(after) == [
     `ports: ann bot`,
@@ -98,7 +101,7 @@ test "a list whose rule didn't change keeps its order and its owners" {
     empty.submit("zed", env("HOST")).submit("ann", env("URL")),
   )
 
-  after = move_to(before, lists, sets: [["tags"]])
+  after = before.move_to(lists, sets: [["tags"]])
   expect after.record() == env("HOST URL") and rows(after) == rows(before)
 }
 
@@ -115,4 +118,55 @@ test "a move only fills in defaults and sorts what's owned whole, and can then b
   restored =
     SharedRecord.restore(after.record(), after.ownership(), new_lists, [["tags"]], [["selector"]])
   expect restored.record() == after.record() and rows(restored) == rows(after)
+}
+
+test "an item can't be split by a writer who only has its key, or when it becomes whole" {
+  before = SharedRecord.new(old_lists)
+    .submit("ann", `{"ports":[{"port":53,"protocol":"UDP"}]}`)
+    .submit("bot", `{"ports":[{"port":53}]}`)
+  whole_objects: List<Place> = if each(false, true) { [["ports"]] } else { [] }
+  expect before.move_to(new_lists, [], whole_objects) fails PartsDiffer {
+    path: `ports[port=53,protocol="TCP"]`,
+  }
+}
+
+test "a shorter key can't merge two items" {
+  before = SharedRecord.new(new_lists)
+    .submit("ann", `{"ports":[{"port":53,"protocol":"UDP"}]}`)
+    .submit("bot", `{"ports":[{"port":53}]}`)
+  expect refusal(before, old_lists) == "ports[port=53].protocol is owned by ann"
+}
+
+test "a move is refused if the new rules can read each part, but not the record" {
+  before = SharedRecord.new(old_lists)
+    .submit("ann", `{"ports":[{"port":1,"a":1}]}`)
+    .submit("bot", `{"ports":[{"port":1,"b":1},{"port":2,"a":1,"b":1}]}`)
+  lists = [
+    KeyedList {
+      at: ["ports"],
+      key: ["a", "b"],
+      defaults: [("a", :number("0")), ("b", :number("0"))],
+    },
+  ]
+  expect refusal(before, lists) == `"ports[1]": has the same key as an earlier item`
+}
+
+test "an invalid part's error says whose it is" {
+  before = SharedRecord.new(old_lists)
+    .submit("ann", `{"ports":[{"port":53,"name":"dns"},{"port":80,"name":"web"}]}`)
+    .submit("bot", `{"ports":[{"port":80}]}`)
+  expect refusal(before, [KeyedList { at: ["ports"], key: ["name"] }])
+    == `"ports[0].name": must be a string, a number or a boolean, as it's the item's key, `
+      + "in the part that bot owns"
+}
+
+test "the limit on paths is for each part, as it is for each declaration" {
+  before = SharedRecord.new().submit("ann", `{"ab":1}`).submit("bot", `{"cd":2}`)
+  expect before.move_to(max_path_bytes: 2).record() == before.record()
+  expect before.move_to(max_path_bytes: 1) fails json.Error { .. }
+}
+
+test "later submissions follow the new rules, even if the record was empty" {
+  after = moved(SharedRecord.new()).submit("ann", `{"tags":["a"]}`).submit("bot", `{"tags":["b"]}`)
+  expect after.record() == `{"tags":["a","b"]}`
 }
