@@ -151,6 +151,10 @@ These are proved for the order in which a declaration's fields were read. That t
 - An object's members and a set's entries keep their order, and new ones go last.
 - A submission that only reorders its writer's members, keyed items or set entries is accepted, and changes no value or owner.
 
+**Moving to new rules** (fieldowners.stet and moving.stet)
+- A moved record has just the fields and values that the new rules find in the old `record()`, in the order in which they were read.
+- Each writer owns just what its old part declares under the new rules, and the record has that part's values. Nobody else owns anything.
+
 **What goes in** (json_text.stet, rules.stet, keys.stet, defaults.stet and spelling.stet)
 - Each member, keyed item and set entry of an accepted declaration becomes a field, unless it's inside something owned whole. The field's value is read from that place in the text.
 - The only other fields are the defaults that items leave out. An item that's owned whole has those in its value.
@@ -170,6 +174,7 @@ These are proved for the order in which a declaration's fields were read. That t
 - Which JSON is refused, and what the error says, is only tested. That includes refusing two items with one key or two equal entries, and accepting a valid declaration that's within the limit. Also only tested are the defaults of `force` and `max_path_bytes`, the path and problem in a `Mismatch`, and the wording of messages.
 - It's only tested that leaving out a default and writing it out give the same values, and so the same owners and conflicts.
 - Just where a writer's own items go among those that others own is only tested. That covers which places they trade, and how near a new item gets to the one that follows it.
+- It's only tested that a move succeeds whenever the parts add up to the record, and that one to the same rules changes nothing.
 - It's only tested that an item keeps its key through later submissions.
 - It's only tested that `record()` is valid JSON which reads back as the same fields. So it's also only tested that `restore` accepts what was saved and keeps its order, and that `owned_by` is safe to submit again.
 

@@ -16,10 +16,10 @@ import ./defaults
 import ./fields { FieldPath, path_spelling, spell_path }
 import ./json_text { is_declared_by }
 import ./keys
-import ./moving { with_owners_from }
+import ./moving { is_laid_out_as, with_owners_from }
 import ./ownership {
-  Blocked, Field, Table, entries_stay, lists_owners, nothing_is_blended, others_keep_their_order,
-  unshared_lists_are_as_declared,
+  Blocked, Field, Table, entries_stay, lists_owners, nothing_is_blended, others_are_undisturbed,
+  others_keep_their_order, unshared_lists_are_as_declared,
 }
 import ./places
 import ./reading { read_declaration }
@@ -279,6 +279,30 @@ pub fn SharedRecord.move_to(
   take whole_objects: List<Place> = [],
   max_path_bytes: Size = default_max_path_bytes,
 ) -> SharedRecord fails Conflicts | PartsDiffer | json.Error {
+  spec given = old Rules { keyed_lists, sets, whole_objects }
+
+  claim if succeeds { result.rules == given }
+
+  // The result has just the fields that these rules find in the old record, in that order.
+  claim if succeeds {
+    any limit: Size {
+      read_declaration(@record(), given, limit) returns reread
+        and is_declared_by(reread, @record(), given)
+        and is_laid_out_as(result.table, reread)
+    }
+  }
+
+  // Each writer's part is all in the result, and it owns that and nothing else.
+  claim if succeeds {
+    every writer in @table.writers() {
+      read_declaration(@owned_by(writer), given, max_path_bytes) returns part
+        and result.table.follows(writer, part)
+    }
+  }
+
+  // There are no new writers.
+  claim if succeeds { result.table.has_only_writers(@table.writers()) }
+
   parts = @sum_of_parts(Rules { keyed_lists, sets, whole_objects }, max_path_bytes)
   reread = read_record(@record(), parts.ownership(), parts.rules)
   table = with_owners_from(reread, parts.table)
@@ -288,19 +312,56 @@ pub fn SharedRecord.move_to(
 // Submits each writer's part to an empty record that has these rules.
 fn SharedRecord.sum_of_parts(self, rules: Rules, max_path_bytes: Size) -> SharedRecord
     fails Conflicts | json.Error {
+  claim if succeeds {
+    result.rules == rules and result.table.has_only_writers(@table.writers())
+  }
+
+  claim if succeeds {
+    every writer in @table.writers() {
+      read_declaration(@owned_by(writer), rules, max_path_bytes) returns part
+        and result.table.follows(writer, part)
+    }
+  }
+
   var sum = SharedRecord { rules, table: Table.new() }
-  for writer in @table.writers() {
-    sum = sum.submit(writer, @owned_by(writer), force: false, max_path_bytes) catch refusal {
-      match refusal {
-        Conflicts(conflicts) => fail conflicts
-        UnnamedWriter(_) => panic("a field's owner has no name")
-        // The error's path counts items in the part, so it's no use without the writer's name.
-        json.Error(error) => fail json.Error {
-          ..error,
-          reason: "{error.reason}, in the part that {writer} owns",
-        }
+  writers = @table.writers()
+  for at, writer in writers {
+    invariant identical(sum.rules, rules) and sum.table.has_only_writers(writers[..at])
+    invariant every done in 0..at {
+      read_declaration(@owned_by(writers[done]), rules, max_path_bytes) returns part
+        and sum.table.follows(writers[done], part)
+    }
+
+    sum = sum.with_part(writer, @owned_by(writer), max_path_bytes)
+  }
+
+  sum
+}
+
+fn SharedRecord.with_part(self, writer: Str, part: Str, max_path_bytes: Size) -> SharedRecord
+    fails Conflicts | json.Error {
+  claim if succeeds {
+    identical(result.rules, @rules) and result.table.keeps_others_parts(@table, writer)
+  }
+
+  claim if succeeds {
+    read_declaration(part, @rules, max_path_bytes) returns declared
+      and result.table.follows(writer, declared)
+  }
+
+  sum = @submit(writer, part, force: false, max_path_bytes) catch refusal {
+    match refusal {
+      Conflicts(conflicts) => fail conflicts
+      UnnamedWriter(_) => panic("a field's owner has no name")
+      json.Error(error) => {
+        // The error's path counts the items of the part, so it's no use without the writer's name.
+        fail json.Error { ..error, reason: "{error.reason}, in the part that {writer} owns" }
       }
     }
+  }
+
+  proof if read_declaration(part, @rules, max_path_bytes) returns declared {
+    others_are_undisturbed(@table, sum.table, writer, declared)
   }
 
   sum

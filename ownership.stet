@@ -48,6 +48,11 @@ fn is_enclosed(fields: Map<FieldPath, Field>, path: [Step], field: Field) -> Boo
 
 // Returns everyone who owns a field, sorted.
 pub fn Table.writers(self) -> List<Text> {
+  claim @has_only_writers(result) and result.all_distinct(writer => writer)
+  claim every writer in result {
+    any _, field in @fields { field.owners.has(writer) }
+  }
+
   var writers = Set<Text>()
   for _, field in @fields { writers.add_all(field.owners) }
   writers.keys().sorted()
@@ -237,6 +242,12 @@ pub spec fn Table.value_at(self, path: [Step]) -> Value? { @fields.get(path)?.va
 
 pub spec fn Table.owns(self, writer: Str, path: [Step]) -> Bool {
   @fields.get(path) is some(field) and field.owners.has(writer)
+}
+
+pub spec fn Table.has_only_writers(self, writers: [Text]) -> Bool {
+  every _, field in @fields {
+    every owner in field.owners { writers.has(owner) }
+  }
 }
 
 pub spec fn Table.has_other_owner(self, path: [Step], writer: Str) -> Bool {
