@@ -1,5 +1,5 @@
 import fieldowners { KeyedList, Place, SharedRecord }
-import ./helpers { env, has_same_order, owners, plain_order }
+import ./helpers { env, has_same_order, owners, plain_order, rows }
 
 const keyed_lists: List<KeyedList> = [KeyedList { at: ["env"], key: ["name"] }]
 
@@ -98,6 +98,63 @@ test "a new item goes only as near to a shared one as the order of my own items 
     .submit("ann", env(declared), force: each(false, true))
   expect config.record() == env(expected)
   expect config.submit("ann", env(declared)).record() == env(expected)
+}
+
+test "my items, old or new, go on the side of a shared one that I declare, and stay there" {
+  (first, second) = each(("HOST URL Z", "Z HOST URL"), ("URL A", "A HOST URL"))
+  config = empty()
+    .submit("ann", env(first))
+    .submit("bot", env("URL"))
+    .submit("ann", env(second), force: each(false, true))
+  expect config.record() == env(second)
+
+  anns_again = config.submit("ann", env(second))
+  for again in [anns_again, anns_again.submit("bot", env("URL"))] {
+    expect again.record() == config.record() and rows(again) == rows(config)
+  }
+}
+
+test "another writer's member in one of my items doesn't stop me swapping it with another" {
+  before = SharedRecord.new(keyed_lists)
+    .submit("ann", env("a b"))
+    .submit("bot", `{"env":[{"name":"a","mesh":true}]}`)
+  after = before.submit("ann", env("b a"))
+  expect after.record() == `{"env":[{"name":"b"},{"name":"a","mesh":true}]}`
+  expect rows(after) == rows(before)
+}
+
+test "items on the wrong side of a shared one move just past it, and land in my order" {
+  var config =
+    empty().submit("ann", env("a")).submit("bot", env("x s y")).submit("ann", env("a s b c"))
+  expect config.record() == env("a x s y b c")
+  config = config.submit("ann", env("c n b a s"))
+  expect config.record() == env("c x n b a s y")
+  expect config.submit("ann", env("s a b")).record() == env("x s a b y")
+}
+
+test "my item moves behind one that I begin to share, before a new one is placed" {
+  config = empty().submit("ann", env("a")).submit("bot", env("x s"))
+  expect config.submit("ann", env("n s a")).record() == env("x n s a")
+}
+
+test "my items only trade places if I declare the shared ones in another order" {
+  config = empty().submit("bot", env("s t")).submit("ann", env("s t a"))
+  expect config.submit("ann", env("a t s")).record() == env("s t a")
+}
+
+test "each list, at any depth, is judged by the order of its own shared items" {
+  lists = keyed_lists + [KeyedList { at: ["env", "env"], key: ["name"] }]
+  config = SharedRecord.new(lists)
+    .submit("bot", with_env_in_s("s t", "s t"))
+    .submit("ann", with_env_in_s("s t a", "s t a"))
+  expect config.submit("ann", with_env_in_s("a t s", "a s t")).record()
+    == with_env_in_s("s t a", "a s t")
+  expect config.submit("ann", with_env_in_s("a s t", "a t s")).record()
+    == with_env_in_s("a s t", "s t a")
+}
+
+fn with_env_in_s(outer: Str, inner: Str) -> Text {
+  env(outer).replace(`"s"}`, `"s",` + env(inner)[1..])
 }
 
 test "a list inside a shared item is ordered too, but members and entries keep their places" {
