@@ -217,6 +217,12 @@ pub fn SharedRecord.submit(
       and result.table.keeps_others_order(@table, writer)
   }
 
+  // Where the items that it shares are declared in the record's order, all the items that it
+  // declares in that list come out in its order.
+  claim if succeeds and read_declaration(declaration, @rules, max_path_bytes) returns declared {
+    result.table.orders_around_shared(@table, writer, declared)
+  }
+
   // A declaration whose fields are in effect already is accepted, and changes at most their order.
   // If that's in effect too, it changes nothing.
   claim if not writer.is_empty()

@@ -403,6 +403,44 @@ pub spec fn Table.orders_pair(self, a: [Step], b: [Step], writer: Str) -> Bool {
   }
 }
 
+// Whether each keyed list has all of its declared items in their declared order, if `earlier` has
+// the shared ones among them in that order.
+pub spec fn Table.orders_around_shared(
+  self,
+  earlier: Table,
+  writer: Str,
+  declaration: Declaration,
+) -> Bool {
+  every list: FieldPath {
+    if @shares_in_order(list, earlier, writer, declaration) { @orders_all_in(list, declaration) }
+  }
+}
+
+pub spec fn Table.shares_in_order(
+  self,
+  list: [Step],
+  earlier: Table,
+  writer: Str,
+  declaration: Declaration,
+) -> Bool {
+  every_pair(declaration.values.keys(), (a, b) => {
+    if are_items_of(list, a, b) and @has_other_owner(a, writer) and @has_other_owner(b, writer) {
+      earlier.precedes(a, b)
+    }
+  })
+}
+
+pub spec fn Table.orders_all_in(self, list: [Step], declaration: Declaration) -> Bool {
+  every_pair(declaration.values.keys(), (a, b) => not are_items_of(list, a, b) or @precedes(a, b))
+}
+
+pub spec fn are_items_of(list: [Step], a: [Step], b: [Step]) -> Bool {
+  a.last() is some(:item(_))
+    and a[..a.size - 1] == list
+    and b.last() is some(:item(_))
+    and b[..b.size - 1] == list
+}
+
 // Whether the fields that stayed are in their earlier order, followed by the new ones as declared,
 // apart from the items that `writer` alone owns.
 pub spec fn Table.keeps_order(self, earlier: Table, writer: Str, declaration: Declaration) -> Bool {

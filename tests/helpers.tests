@@ -48,6 +48,11 @@ pub fn plain_order(kept: [Text], declared: [Text], theirs: [Text]) -> List<Text>
     if mine.has(item) { item = waiting.remove(0) }
   }
 
+  shared = declared.filter(item => theirs.has(item))
+  if has_same_order(kept, shared) {
+    for item in shared { list = with_declared_sides(list, item, declared) }
+  }
+
   // A new item tries every place, and takes the nearest that leaves the writer's items in order.
   for at, item in reverse declared {
     if kept.has(item) { continue }
@@ -61,6 +66,22 @@ pub fn plain_order(kept: [Text], declared: [Text], theirs: [Text]) -> List<Text>
   }
 
   list
+}
+
+// Takes out the items that are on the wrong side of `shared`, and puts them back right next to it.
+fn with_declared_sides(list: [Text], shared: Text, declared: [Text]) -> List<Text> {
+  (ahead, behind) = sides_of(shared, list)
+  (declared_ahead, declared_behind) = sides_of(shared, declared)
+  ahead.filter(item => not declared_behind.has(item))
+    + declared_ahead.filter(item => behind.has(item))
+    + [shared]
+    + declared_behind.filter(item => ahead.has(item))
+    + behind.filter(item => not declared_ahead.has(item))
+}
+
+fn sides_of(item: Text, list: [Text]) -> (List<Text>, List<Text>) {
+  at = list.find(item) else panic("a shared item is missing")
+  (list[..at], list[at + 1..])
 }
 
 // Whether the items that are in both lists are in the same order in each.

@@ -198,6 +198,7 @@ test "every short declaration is ordered as the plain way has it, whichever item
     expect after.record() == env(expected.join(" "))
 
     expect has_same_order(expected, bots)
+    if has_same_order(declared, bots) { expect has_same_order(expected, declared) }
     if bots.is_empty() { expect expected == declared }
     expect after.submit("ann", env(declared.join(" "))).record() == after.record()
     expect after.submit("ann", after.owned_by("ann")).record() == after.record()
@@ -240,6 +241,7 @@ test "longer lists are ordered as the plain way has it, as writers share and tak
     expect after == plain_order(before.filter(name => after.has(name)), declared, theirs)
 
     expect has_same_order(before, theirs)
+    if has_same_order(declared, theirs) { expect has_same_order(after, declared) }
     if theirs.is_empty() { expect after == declared }
     expect config.submit(writer, declaration).record() == config.record()
 
