@@ -10,6 +10,10 @@ data Item { list: [Step], position: Size, standing: Standing }
 // declaration is accepted, and is otherwise the writer's `own`.
 type Standing = joint | own | new
 
+// A field's place, which is a position in the table, and then its turn there. An item that has to
+// go next to another gets the same place, and they take turns in their declared order.
+type Rank = (Int, Int)
+
 // Returns this table, which `earlier` became by accepting the declaration, with the writer's items
 // in order.
 fn Table.reordered(take self, earlier: Table, writer: Str, declaration: Declaration) -> Table {
@@ -76,25 +80,22 @@ fn Table.item_at(self, path: [Step], earlier: Table, writer: Str) -> Item {
   Item { list: path[..path.size - 1], position, standing }
 }
 
-// This leaves a rank free on each side of a position, for the new items that go next to it.
-fn rank_at(position: Size) -> Int { 2 * position }
-
 // Returns the rank of the field at each position of a table.
-fn field_ranks(field_count: Size, items: [Item]) -> List<Int> {
+fn field_ranks(field_count: Size, items: [Item]) -> List<Rank> {
   proved require are_valid(items), every item in items { item.position < field_count }
   claim never panics
   claim result.size == field_count
   claim ranks_own_items(result, items) and leaves_other_ranks(result, items)
   claim if are_settled(items) {
-    every position, rank in result { rank == 2 * position }
+    every position, rank in result { rank.0 == position }
   }
 
-  var ranks = List.filled_by(field_count, position => rank_at(position))
+  var ranks: List<Rank> = List.filled_by(field_count, position => (position, 0))
   lists = items.group_by(item => item.list)
   for id, list in lists {
     invariant ranks.size == field_count and leaves_other_ranks(ranks, items)
     invariant if are_settled(items) {
-      every position, rank in ranks { rank == 2 * position }
+      every position, rank in ranks { rank.0 == position }
     }
 
     invariant every j in 0..items.size {
@@ -114,7 +115,7 @@ fn field_ranks(field_count: Size, items: [Item]) -> List<Int> {
 }
 
 // Gives one list's items their ranks, among those of all the table's fields.
-fn rank_list(edit ranks: [Int], items: [Item]) {
+fn rank_list(edit ranks: [Rank], items: [Item]) {
   proved require are_valid(items), every item in items { item.position < ranks.size }
   proved require every a in items {
     every b in items { a.list == b.list }
@@ -123,123 +124,125 @@ fn rank_list(edit ranks: [Int], items: [Item]) {
   claim never panics
   claim ranks_own_items(ranks, items)
   claim every item in items {
-    if item.standing == :joint or are_settled(items) { ranks[item.position] == 2 * item.position }
+    if item.standing == :joint or are_settled(items) { ranks[item.position].0 == item.position }
   }
 
   claim every position, rank in ranks {
     rank == (old ranks)[position] or any item in items { item.position == position }
   }
 
-  wanted = item_ranks(items)
+  places = item_places(items)
   for at, item in items {
-    invariant every done in 0..at { ranks[items[done].position] == wanted[done] }
+    invariant every done in 0..at { ranks[items[done].position] == (places[done], done) }
 
-    ranks[item.position] = wanted[at]
+    ranks[item.position] = (places[at], at)
   }
 }
 
-// Returns the ranks of one list's items. New items may get the same rank, since the table has those
-// in their declared order already.
-fn item_ranks(items: [Item]) -> List<Int> {
+// Returns the places of one list's items.
+fn item_places(items: [Item]) -> List<Int> {
   proved require are_valid(items)
   claim never panics
   claim result.size == items.size
   claim every at, item in items {
     if item.standing == :joint or (item.standing == :own and is_in_table_order(items, :own)) {
-      result[at] == 2 * item.position
+      result[at] == item.position
     }
   }
 
-  claim are_ranked_from(result, items, 0)
+  claim are_placed_from(result, items, 0)
 
-  var ranks = traded_ranks(items)
-  place_new_items(edit ranks, items)
-  ranks
+  var places = traded_places(items)
+  place_new_items(edit places, items)
+  places
 }
 
-// Returns the items' ranks once the writer's own have traded places.
-fn traded_ranks(items: [Item]) -> List<Int> {
+// Returns the items' places once the writer's own have traded theirs.
+fn traded_places(items: [Item]) -> List<Int> {
   proved require are_valid(items)
   claim never panics
-  claim result.size == items.size and own_ranks_rise(result, items)
+  claim result.size == items.size and own_places_rise(result, items)
   claim every at, item in items {
-    if item.standing != :own or is_in_table_order(items, :own) { result[at] == 2 * item.position }
+    if item.standing != :own or is_in_table_order(items, :own) { result[at] == item.position }
   }
 
-  places = items.filter(item => item.standing == :own).map(item => item.position).sorted()
-  var ranks = List<Int>(), taken = 0
-  proof places_rise(items, places)
+  positions = items.filter(item => item.standing == :own).map(item => item.position).sorted()
+  var places = List<Int>(), taken = 0
+  proof positions_rise(items, positions)
   for at, item in items {
-    invariant ranks.size == at and taken == own_count(items, at)
+    invariant places.size == at and taken == own_count(items, at)
     invariant every done in 0..at {
       if items[done].standing == :own {
         own_count(items, done) < taken
-          and places.get(own_count(items, done)) is some(place)
-          and ranks[done] == 2 * place
+          and positions.get(own_count(items, done)) is some(position)
+          and places[done] == position
       } else {
-        ranks[done] == 2 * items[done].position
+        places[done] == items[done].position
       }
     }
 
     if item.standing == :own {
-      ranks.push(rank_at(places[taken]))
+      places.push(positions[taken])
       taken += 1
     } else {
-      ranks.push(rank_at(item.position))
+      places.push(item.position)
     }
   }
 
-  ranks
+  places
 }
 
 // Moves each new item up from the end, to just ahead of the next one that's declared, or as near as
 // it can while the writer's items stay in order. If they didn't, submitting again would move them.
-fn place_new_items(edit ranks: [Int], items: [Item]) {
-  proved require own_ranks_rise(ranks, items)
+fn place_new_items(edit places: [Int], items: [Item]) {
+  proved require own_places_rise(places, items)
   claim never panics
-  claim moves_only_new(ranks, old ranks, items) and are_ranked_from(ranks, items, 0)
+  claim moves_only(:new, places, old places, items) and are_placed_from(places, items, 0)
 
-  floors = floors_of(ranks, items)
-  var ahead_of_next = Int.max_value(), ceiling = Int.max_value()
+  floors = floors_of(places, items)
+  var next = Int.max_value(), ceiling = Int.max_value()
   for at, item in reverse items {
     // The later items are in order, and there's room below the ceiling for the earlier ones.
-    invariant moves_only_new(ranks, old ranks, items) and are_ranked_from(ranks, items, at)
-    invariant every later in at..items.size { is_ahead_of(ceiling, ranks[later], items[later]) }
+    invariant moves_only(:new, places, old places, items) and are_placed_from(places, items, at)
+    invariant every later in at..items.size {
+      items[later].standing == :joint or ceiling <= places[later]
+    }
+
     invariant every earlier in 0..at {
-      floors[earlier] <= ceiling and if items[earlier].standing == :own { ranks[earlier] < ceiling }
+      floors[earlier] <= ceiling
+        and if items[earlier].standing == :own { places[earlier] <= ceiling }
     }
 
     if item.standing == :new {
-      ranks[at] = min(ranks[at], ahead_of_next).clamp(floors[at], ceiling)
+      places[at] = min(places[at], next).clamp(floors[at], ceiling)
     }
 
-    ahead_of_next = if item.standing == :new { ranks[at] } else { ranks[at] - 1 }
-    if item.standing != :joint { ceiling = ahead_of_next }
+    next = places[at]
+    if item.standing != :joint { ceiling = next }
   }
 }
 
-// Returns, for each item, the lowest rank that's behind the writer's own earlier items.
-fn floors_of(ranks: [Int], items: [Item]) -> List<Int> {
-  proved require own_ranks_rise(ranks, items)
+// Returns, for each item, the place of the last of the writer's own that's declared before it.
+fn floors_of(places: [Int], items: [Item]) -> List<Int> {
+  proved require own_places_rise(places, items)
   claim never panics
-  claim result.size == items.size and are_floors(result, ranks, items)
+  claim result.size == items.size and are_floors(result, places, items)
 
   var floors = List<Int>(), floor = Int.min_value()
   for at, item in items {
     invariant every later in at..items.size {
-      if items[later].standing == :own { floor < ranks[later] }
+      if items[later].standing == :own { floor <= places[later] }
     }
 
     floors.push(floor)
-    if item.standing == :own { floor = ranks[at] + 1 }
+    if item.standing == :own { floor = places[at] }
   }
 
   floors
 }
 
-// Fields of the same rank keep their order. They're moved, since copies would raise a submission's
-// peak memory by a third.
-fn Table.sorted_by(take self, ranks: [Int]) -> Table {
+// The fields are moved, since copies would raise a submission's peak memory by a third.
+fn Table.sorted_by(take self, ranks: [Rank]) -> Table {
   proved require ranks.size == @fields.size
   claim never panics
   claim result.has_fields_of(old self) and result.is_ranked(old self, ranks)

@@ -2,7 +2,7 @@
 
 part of ownership
 
-// These are about the ranks of one list's items.
+// These are about the places of one list's items.
 
 spec fn is_in_table_order(items: [Item], standing: Standing) -> Bool {
   every j in 0..items.size {
@@ -18,47 +18,37 @@ spec fn are_valid(items: [Item]) -> Bool {
   items.all_distinct(item => item.position) and is_in_table_order(items, :new)
 }
 
-// Whether the writer's own items have rising ranks, with room on each side of every rank.
-spec fn own_ranks_rise(ranks: [Int], items: [Item]) -> Bool {
-  ranks.size == items.size and every j in 0..items.size {
-    0 <= ranks[j] < Int.max_value() and every i in 0..j {
-      if items[i].standing == :own and items[j].standing == :own { ranks[i] + 1 < ranks[j] }
+// Places that rise may be equal, since those items then take turns in their declared order.
+spec fn own_places_rise(places: [Int], items: [Item]) -> Bool {
+  places.size == items.size and every j in 0..items.size {
+    every i in 0..j {
+      if items[i].standing == :own and items[j].standing == :own { places[i] <= places[j] }
     }
   }
 }
 
-spec fn moves_only_new(ranks: [Int], before: [Int], items: [Item]) -> Bool {
-  ranks.size == items.size
+spec fn moves_only(standing: Standing, places: [Int], before: [Int], items: [Item]) -> Bool {
+  places.size == items.size
     and before.size == items.size
-    and every at, item in items { item.standing == :new or ranks[at] == before[at] }
+    and every at, item in items { item.standing == standing or places[at] == before[at] }
 }
 
-// Whether a new item of this rank is in order with one that's declared later.
-spec fn is_ahead_of(rank: Int, later_rank: Int, later: Item) -> Bool {
-  match later.standing {
-    :joint => true
-    :own => rank < later_rank
-    :new => rank <= later_rank
-  }
-}
-
-// Whether the writer's items from `start` on have rising ranks, of which only new ones may tie.
-spec fn are_ranked_from(ranks: [Int], items: [Item], start: Int) -> Bool {
-  ranks.size == items.size and every j in 0..items.size {
+// Whether the writer's own and new items from `start` on have rising places.
+spec fn are_placed_from(places: [Int], items: [Item], start: Int) -> Bool {
+  places.size == items.size and every j in 0..items.size {
     every i in 0..j {
       if i >= start and items[i].standing != :joint and items[j].standing != :joint {
-        ranks[i] < ranks[j]
-          or (ranks[i] == ranks[j] and items[i].standing == :new and items[j].standing == :new)
+        places[i] <= places[j]
       }
     }
   }
 }
 
 // Whether the floors never fall, and each of the writer's own items is between its and the next.
-spec fn are_floors(floors: [Int], ranks: [Int], items: [Item]) -> Bool {
-  floors.size <= items.size and ranks.size == items.size and every j in 0..floors.size {
-    (if items[j].standing == :own { floors[j] < ranks[j] }) and every i in 0..j {
-      floors[i] <= floors[j] and if items[i].standing == :own { ranks[i] < floors[j] }
+spec fn are_floors(floors: [Int], places: [Int], items: [Item]) -> Bool {
+  floors.size <= items.size and places.size == items.size and every j in 0..floors.size {
+    (if items[j].standing == :own { floors[j] <= places[j] }) and every i in 0..j {
+      floors[i] <= floors[j] and if items[i].standing == :own { places[i] <= floors[j] }
     }
   }
 }
@@ -67,23 +57,26 @@ spec fn own_count(items: [Item], end: Int) -> Int {
   if 0 <= end <= items.size { items[..end].count(item => item.standing == :own) } else { 0 }
 }
 
-proof fn places_rise(items: [Item], places: [Size]) {
+proof fn positions_rise(items: [Item], positions: [Size]) {
   spec own = items.filter(item => item.standing == :own)
 
-  require are_valid(items), is_permutation(places, own.map(item => item.position))
-  require places.sorted((a, b) => a < b)
+  require are_valid(items), is_permutation(positions, own.map(item => item.position))
+  require positions.sorted((a, b) => a < b)
 
-  claim places.strictly_sorted((a, b) => a < b)
-  claim every at, item in items { item.standing != :own or own_count(items, at) < places.size }
+  claim positions.strictly_sorted((a, b) => a < b)
+  claim every at, item in items {
+    item.standing != :own or own_count(items, at) < positions.size
+  }
+
   claim if is_in_table_order(items, :own) {
     every at, item in items {
-      if item.standing == :own { places.get(own_count(items, at)) == item.position }
+      if item.standing == :own { positions.get(own_count(items, at)) == item.position }
     }
   }
 
   index_in_filter(items, item => item.standing == :own)
   if is_in_table_order(items, :own) {
-    permutation_sorted(places, own.map(item => item.position), (a, b) => a < b)
+    permutation_sorted(positions, own.map(item => item.position), (a, b) => a < b)
   }
 }
 
@@ -94,14 +87,12 @@ spec fn are_rivals(a: Item, b: Item) -> Bool {
   a.list == b.list and a.standing != :joint and b.standing != :joint
 }
 
-// Whether a stable sort puts the field at position `a` before the one at `b`.
-spec fn goes_before(ranks: [Int], a: Int, b: Int) -> Bool {
-  0 <= a < ranks.size
-    and 0 <= b < ranks.size
-    and (ranks[a] < ranks[b] or (ranks[a] == ranks[b] and a < b))
+// Whether sorting puts the field at position `a` before the one at `b`.
+spec fn goes_before(ranks: [Rank], a: Int, b: Int) -> Bool {
+  0 <= a < ranks.size and 0 <= b < ranks.size and ranks[a] < ranks[b]
 }
 
-spec fn ranks_own_items(ranks: [Int], items: [Item]) -> Bool {
+spec fn ranks_own_items(ranks: [Rank], items: [Item]) -> Bool {
   every j in 0..items.size {
     every i in 0..j {
       if are_rivals(items[i], items[j]) { goes_before(ranks, items[i].position, items[j].position) }
@@ -109,9 +100,9 @@ spec fn ranks_own_items(ranks: [Int], items: [Item]) -> Bool {
   }
 }
 
-spec fn leaves_other_ranks(ranks: [Int], items: [Item]) -> Bool {
+spec fn leaves_other_ranks(ranks: [Rank], items: [Item]) -> Bool {
   every position, rank in ranks {
-    rank == 2 * position
+    rank.0 == position
       or any item in items { item.position == position and item.standing != :joint }
   }
 }
@@ -193,7 +184,7 @@ spec fn Table.has_fields_of(self, other: Table) -> Bool {
     and every path: FieldPath { identical(@fields.get(path), other.fields.get(path)) }
 }
 
-spec fn Table.is_ranked(self, before: Table, ranks: [Int]) -> Bool {
+spec fn Table.is_ranked(self, before: Table, ranks: [Rank]) -> Bool {
   every a in 0..before.fields.size {
     every b in 0..before.fields.size {
       if goes_before(ranks, a, b) { @precedes(before.fields.key_at(a), before.fields.key_at(b)) }
@@ -275,7 +266,7 @@ proof fn items_are_settled(
 proof fn own_items_are_ordered(
   before: Table,
   after: Table,
-  ranks: [Int],
+  ranks: [Rank],
   items: [Item],
   earlier: Table,
   writer: Str,
@@ -291,7 +282,7 @@ proof fn own_items_are_ordered(
 proof fn only_own_items_move(
   before: Table,
   after: Table,
-  ranks: [Int],
+  ranks: [Rank],
   items: [Item],
   earlier: Table,
   writer: Str,
