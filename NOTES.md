@@ -1,7 +1,7 @@
 # Notes
 
 ## Open questions
-- What stops a new item from going just ahead of the item that follows it? The ticket only says "or as near there as it can". It's taken to be the writer's declared order of the items that it alone owns, new ones included, since otherwise submitting again would move them (rule 6). So if the record is [a, x, s], where `a` is mine alone and `s` is shared, my [n, s, a] leaves [n, a, x, s].
+None.
 
 ## What must always hold
 1. Nobody changes or removes my field, or takes it from me, unless they force it.
@@ -19,12 +19,13 @@
 13. Once my submission is accepted, the items of a keyed list that I alone own are in the order that I declared. So a list that only I write is in exactly that order.
 14. Items that other writers still own keep their order among themselves, whatever I submit.
 15. Moving to new rules is refused, or it leaves my record with the same items, entries and values, in the same order, apart from defaults and the sorting inside what's owned whole.
+16. If I declare the items that I share in the record's order, then all the items that I declare in that list come out in my order.
 
 ## Other rules
 - A writer that shares a field can't change it unforced, any more than a stranger can.
 - A field that was taken by force doesn't go back to its old owner or value when the new owner lets go.
 - The order of a keyed list or a set never conflicts.
-- Whether I alone own an item is judged after my submission. So a whole item that I take by force trades places with my others, and isn't new.
+- Whether I alone own an item is judged after my submission. So a whole item that I take by force trades places with my others, and isn't new. Another writer's item counts as shared the first time that I declare it.
 - If two new items can't both go just ahead of the items that follow them, the one that's declared later does. So if others own [s, t], my [m, t, n, s] leaves [m, n, s, t].
 - Forcing another kind of value over an object, a keyed list or a set removes what was inside. Without force, each such field of another writer's is a conflict.
 - An object, a keyed list or a set stays, even when it's empty, for as long as someone owns it.

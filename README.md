@@ -52,16 +52,20 @@ A SharedRecord is a plain value, and the package does no I/O. If writers run at 
 ## The order of a keyed list
 An accepted submission orders each keyed list that it declares, at any depth, once the items that it removes are gone:
 1. The items that you alone own take your declared order. They trade places among themselves, around the other items.
-2. Each new item goes just ahead of the item that follows it in your declaration, or as near there as it can while the items that you alone own, new ones included, stay in your order. One that nothing follows goes last.
+2. Any of those that's on the wrong side of an item that you share moves just far enough to be where you declared it, so it ends up just ahead of or just behind a shared item. Several that land together take your order.
+3. Each new item goes just ahead of the item that follows it in your declaration. One that nothing follows goes last.
 
-So if the list is [a, x, b], where `x` is another writer's, your [b, m, n, a, z] leaves [b, x, m, n, a, z].
+So if the list is [a, x, b], where `x` is another writer's, your [b, m, n, a, z] leaves [b, x, m, n, a, z]. If it's [a, x, s, y, b], where `y` is theirs too and you share `s`, your [b, a, s] leaves [b, x, a, s, y].
 
 You can count on these:
 - **A list that only you write comes out in exactly the order that you declare.**
+- **If you declare the items that you share in the record's order, all the items that you declare in that list come out in your order.**
 - **Items that other writers still own keep their order among themselves,** whatever you submit.
 - Order never conflicts, and force has no say in it. A saved record is restored in its saved order.
 
-You can't move an item that you share, so your own may end up on either side of it. Once its other owners let go, it takes your order the next time that you submit. The members of an object and the entries of a set keep their places, and new ones go last.
+**You can't reorder the items that you share.** If you declare them in another order than the record has, your submission is still accepted, with no warning, but step 2 is skipped for that whole list. Your own items may then end up on either side of any shared one, and a new item goes only as near to the next as it can while the items that you alone own, new ones included, stay in your order. So if the list is [s, t, a], and you share `s` and `t`, your [a, t, s] changes nothing. Once an item's other owners let go, it takes your order the next time that you submit.
+
+The members of an object and the entries of a set keep their places, and new ones go last.
 
 ## Sets, whole objects and defaults
 ```stet

@@ -139,8 +139,10 @@ pub fn SharedRecord.restore(
 // lets go of any that it leaves out, and a field is removed when its last owner lets go.
 //
 // In each keyed list, the items that the writer alone owns trade places to take its declared order.
-// Each new item then goes just ahead of the next one in the declaration, or as near there as that
-// order allows. If it's declared last, it goes last.
+// If the items that it shares are declared in the record's order, any of its own that's on the
+// wrong side of one then moves just past it. Each new item then goes just ahead of the next one in
+// the declaration, or as near there as the order of the writer's own allows. If it's declared last,
+// it goes last.
 //
 // It fails with Conflicts if it would change another writer's field, unless `force` is set. Then
 // the other writers lose just those fields. It fails with json.Error if the declaration is invalid,
@@ -230,7 +232,7 @@ pub fn SharedRecord.submit(
     if @table.follows(writer, declared) {
       succeeds
         and result.table.fields == @table.fields
-        and if @table.orders_own_items(writer, declared) { result.is_same_as(self) }
+        and if @table.has_order_of(writer, declared) { result.is_same_as(self) }
     }
   }
 

@@ -22,7 +22,7 @@ fn Table.reordered(take self, earlier: Table, writer: Str, declaration: Declarat
   claim result.has_fields_of(old self)
   claim result.orders_own_items(writer, declaration)
   claim result.moves_only_own_items(old self, writer)
-  claim if (old self).orders_own_items(writer, declaration) and earlier.has_all_of(declaration) {
+  claim if (old self).has_order_of(writer, declaration) and earlier.has_all_of(declaration) {
     result.is_same_as(old self)
   }
 
@@ -153,8 +153,13 @@ fn item_places(items: [Item]) -> List<Int> {
   claim are_placed_from(result, items, 0)
 
   var places = traded_places(items)
+  if positions_of(:joint, items).is_sorted() { pass_joint_items(edit places, items) }
   place_new_items(edit places, items)
   places
+}
+
+fn positions_of(standing: Standing, items: [Item]) -> List<Size> {
+  items.filter(item => item.standing == standing).map(item => item.position)
 }
 
 // Returns the items' places once the writer's own have traded theirs.
@@ -166,7 +171,7 @@ fn traded_places(items: [Item]) -> List<Int> {
     if item.standing != :own or is_in_table_order(items, :own) { result[at] == item.position }
   }
 
-  positions = items.filter(item => item.standing == :own).map(item => item.position).sorted()
+  positions = positions_of(:own, items).sorted()
   var places = List<Int>(), taken = 0
   proof positions_rise(items, positions)
   for at, item in items {
@@ -190,6 +195,21 @@ fn traded_places(items: [Item]) -> List<Int> {
   }
 
   places
+}
+
+// Moves each of the writer's own items that's on the wrong side of a joint one to just past it.
+fn pass_joint_items(edit places: [Int], items: [Item]) {
+  var floor = Int.min_value()
+  for at, item in items {
+    if item.standing == :joint { floor = item.position }
+    if item.standing == :own { places[at] = max(places[at], floor) }
+  }
+
+  var ceiling = Int.max_value()
+  for at, item in reverse items {
+    if item.standing == :joint { ceiling = item.position }
+    if item.standing == :own { places[at] = min(places[at], ceiling) }
+  }
 }
 
 // Moves each new item up from the end, to just ahead of the next one that's declared, or as near as

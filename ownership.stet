@@ -96,7 +96,7 @@ pub fn Table.submit(self, writer: Str, declaration: Declaration, force: Bool) ->
   claim if @follows(writer, declaration) {
     succeeds
       and result.fields == @fields
-      and if @orders_own_items(writer, declaration) { result.is_same_as(self) }
+      and if @has_order_of(writer, declaration) { result.is_same_as(self) }
   }
 
   if not force {
@@ -439,6 +439,11 @@ pub spec fn are_items_of(list: [Step], a: [Step], b: [Step]) -> Bool {
     and a[..a.size - 1] == list
     and b.last() is some(:item(_))
     and b[..b.size - 1] == list
+}
+
+// Whether the items are in their declared order, as far as `writer` has a say in that.
+pub spec fn Table.has_order_of(self, writer: Str, declaration: Declaration) -> Bool {
+  @orders_own_items(writer, declaration) and @orders_around_shared(self, writer, declaration)
 }
 
 // Whether the fields that stayed are in their earlier order, followed by the new ones as declared,

@@ -19,9 +19,12 @@ test "a list that only I write takes my order, and keeps its owners" {
   expect after.ownership().entry_list() == before.ownership().entry_list()
 }
 
-test "my items trade places around another writer's, whether or not I share those" {
+test "my items trade places around another writer's, and then pass it if I share it" {
   config = empty().submit("ann", env("a")).submit("bot", env("x")).submit("ann", env("a b"))
-  expect config.submit("ann", env(each("b a", "x b a", "b a x"))).record() == env("b x a")
+  expect config.submit("ann", env("b a")).record() == env("b x a")
+
+  declaration = env(each("b x a", "x b a", "b a x"))
+  expect config.submit("ann", declaration).record() == declaration
 }
 
 test "a record is restored in its saved order, and a removed item leaves no place to trade" {
@@ -82,22 +85,26 @@ test "a new item goes just ahead of a shared one, and stays there" {
   expect config.submit("ann", `{}`).record() == env("n b")
 }
 
-test "a new item goes only as near to a shared one as the order of my own items allows" {
-  (record, bots, declared, expected) = each(
-    ("a x s", "x s", "n s a", "n a x s"),
-    ("x a s", "x s", "n s a", "x n a s"),
-    ("s a x", "s x", "a n s", "s a n x"),
-    ("s a x", "s x", "a m n s", "s a m n x"),
-    ("s a x b t", "s x t", "b m s n t a", "s b m x n a t"),
-    ("s t", "s t", "m t n s", "m n s t"),
+test "a new item gets to a shared one, unless two that I share are declared in another order" {
+  // If they are, it goes only as near as the order of my own items allows.
+  (record, bots, declared, if_in_order, if_swapped) = each(
+    ("a x s", "x s", "n s a", "x n s a", "n a x s"),
+    ("x a s", "x s", "n s a", "x n s a", "x n a s"),
+    ("s a x", "s x", "a n s", "a n s x", "s a n x"),
+    ("s a x", "s x", "a m n s", "a m n s x", "s a m n x"),
+    ("s a x b t", "s x t", "b m s n t a", "b m s x n t a", "s b m x n a t"),
+    ("s t", "s t", "m t n s", "m n s t", "m n s t"),
   )
 
+  (pair, declared_pair, expected) =
+    each(("", "", if_in_order), (" u v", " u v", if_in_order), (" u v", " v u", if_swapped))
+  declaration = env(declared + declared_pair)
   config = empty()
-    .submit("ann", env(record))
-    .submit("bot", env(bots))
-    .submit("ann", env(declared), force: each(false, true))
-  expect config.record() == env(expected)
-  expect config.submit("ann", env(declared)).record() == env(expected)
+    .submit("ann", env(record + pair))
+    .submit("bot", env(bots + pair))
+    .submit("ann", declaration, force: each(false, true))
+  expect config.record() == env(expected + pair)
+  expect config.submit("ann", declaration).record() == config.record()
 }
 
 test "my items, old or new, go on the side of a shared one that I declare, and stay there" {
