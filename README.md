@@ -151,6 +151,7 @@ These are proved of the calls above, for every call that returns. That none of t
 
 These are proved for the order in which a declaration's fields were read. That this is the order of its JSON text, with an item's defaults last, is only tested.
 - In each keyed list that's declared, the items that the writer alone owns are in their declared order. If the list has no other owner, it has just the declared items, in that order.
+- If the items that the writer shares in a list are declared in the order that the record had, all the items that it declares there come out in its order.
 - Items that other writers still own keep their order among themselves.
 - An object's members and a set's entries keep their order, and new ones go last.
 - A submission that only reorders its writer's members, keyed items or set entries is accepted, and changes no value or owner.
@@ -177,7 +178,7 @@ These are proved for the order in which a declaration's fields were read. That t
 - That a number in a key or a set is spelled with only digits, signs, a point and an "e" is checked on every call.
 - Which JSON is refused, and what the error says, is only tested. That includes refusing two items with one key or two equal entries, and accepting a valid declaration that's within the limit. Also only tested are the defaults of `force` and `max_path_bytes`, the path and problem in a `Mismatch`, and the wording of messages.
 - It's only tested that leaving out a default and writing it out give the same values, and so the same owners and conflicts.
-- Just where a writer's own items go among those that others own is only tested. That covers which places they trade, and how near a new item gets to the one that follows it.
+- Apart from the orders above, just where a writer's own items go among those that others own is only tested. That covers which places they trade, how far one moves to pass a shared item, and how near a new item gets to the one that follows it.
 - It's only tested that a move succeeds whenever the parts add up to the record, and that one to the same rules changes nothing.
 - It's only tested that an item keeps its key through later submissions.
 - It's only tested that `record()` is valid JSON which reads back as the same fields. So it's also only tested that `restore` accepts what was saved and keeps its order, and that `owned_by` is safe to submit again.

@@ -20,7 +20,7 @@ fn Table.reordered(take self, earlier: Table, writer: Str, declaration: Declarat
   proved require @has_all_of(declaration), @is_ready_to_order(earlier, declaration)
   claim never panics
   claim result.has_fields_of(old self)
-  claim result.orders_own_items(writer, declaration)
+  claim result.has_order_of(writer, declaration)
   claim result.moves_only_own_items(old self, writer)
   claim if (old self).has_order_of(writer, declaration) and earlier.has_all_of(declaration) {
     result.is_same_as(old self)
@@ -33,6 +33,7 @@ fn Table.reordered(take self, earlier: Table, writer: Str, declaration: Declarat
   sorted = @sorted_by(ranks)
   proof own_items_are_ordered(before, sorted, ranks, items, earlier, writer, declaration)
   proof only_own_items_move(before, sorted, ranks, items, earlier, writer, declaration)
+  proof all_items_are_ordered(before, sorted, ranks, items, earlier, writer, declaration)
   proof items_are_settled(before, items, earlier, writer, declaration)
   sorted
 }
@@ -85,7 +86,7 @@ fn field_ranks(field_count: Size, items: [Item]) -> List<Rank> {
   proved require are_valid(items), every item in items { item.position < field_count }
   claim never panics
   claim result.size == field_count
-  claim ranks_own_items(result, items) and leaves_other_ranks(result, items)
+  claim ranks_rivals(result, items) and leaves_other_ranks(result, items)
   claim if are_settled(items) {
     every position, rank in result { rank.0 == position }
   }
@@ -100,7 +101,7 @@ fn field_ranks(field_count: Size, items: [Item]) -> List<Rank> {
 
     invariant every j in 0..items.size {
       every i in 0..j {
-        if are_rivals(items[i], items[j]) and not _rest.has(items[i].list) {
+        if are_rivals(items, items[i], items[j]) and not _rest.has(items[i].list) {
           goes_before(ranks, items[i].position, items[j].position)
         }
       }
@@ -122,7 +123,7 @@ fn rank_list(edit ranks: [Rank], items: [Item]) {
   }
 
   claim never panics
-  claim ranks_own_items(ranks, items)
+  claim ranks_rivals(ranks, items)
   claim every item in items {
     if item.standing == :joint or are_settled(items) { ranks[item.position].0 == item.position }
   }
@@ -145,14 +146,14 @@ fn item_places(items: [Item]) -> List<Int> {
   claim never panics
   claim result.size == items.size
   claim every at, item in items {
-    if item.standing == :joint or (item.standing == :own and is_in_table_order(items, :own)) {
-      result[at] == item.position
-    }
+    if item.standing == :joint or is_settled_list(items) { result[at] == item.position }
   }
 
   claim are_placed_from(result, items, 0)
+  claim if is_in_table_order(items, :joint) { all_rise_from(result, 0) }
 
   var places = traded_places(items)
+  proof sorted_if_in_table_order(items, :joint)
   if positions_of(:joint, items).is_sorted() { pass_joint_items(edit places, items) }
   place_new_items(edit places, items)
   places
@@ -199,14 +200,64 @@ fn traded_places(items: [Item]) -> List<Int> {
 
 // Moves each of the writer's own items that's on the wrong side of a joint one to just past it.
 fn pass_joint_items(edit places: [Int], items: [Item]) {
+  proved require are_valid(items), is_in_table_order(items, :joint), own_places_rise(places, items)
+  proved require every at, item in items { item.standing == :own or places[at] == item.position }
+  claim never panics
+  claim moves_only(:own, places, old places, items) and old_places_rise(places, items)
+  claim if all_rise_from(old places, 0) { places == old places }
+
   var floor = Int.min_value()
   for at, item in items {
+    invariant moves_only(:own, places, old places, items)
+    invariant every later in at..items.size {
+      places[later] == (old places)[later]
+        and if items[later].standing == :joint or all_rise_from(old places, 0) {
+          floor <= places[later]
+        }
+    }
+
+    invariant if all_rise_from(old places, 0) { places == old places }
+    invariant every done in 0..at {
+      (if items[done].standing == :joint { places[done] <= floor })
+        and (old places)[done] <= places[done] <= max((old places)[done], floor)
+    }
+
+    invariant every j in 0..at {
+      every i in 0..j {
+        if items[i].standing != :new and items[j].standing == :own { places[i] <= places[j] }
+      }
+    }
+
     if item.standing == :joint { floor = item.position }
     if item.standing == :own { places[at] = max(places[at], floor) }
   }
 
+  spec raised = places
   var ceiling = Int.max_value()
   for at, item in reverse items {
+    invariant moves_only(:own, places, old places, items)
+    invariant every earlier in 0..at {
+      places[earlier] == raised[earlier]
+        and if items[earlier].standing == :joint or all_rise_from(old places, 0) {
+          places[earlier] <= ceiling
+        }
+    }
+
+    invariant if all_rise_from(old places, 0) { places == old places }
+    invariant every done in at..items.size {
+      (if items[done].standing == :joint { ceiling <= places[done] })
+        and min(raised[done], ceiling) <= places[done] <= raised[done]
+    }
+
+    invariant every j in at..items.size {
+      every i in 0..j {
+        if items[j].standing != :new
+            and (items[i].standing == :joint or (items[i].standing == :own and i >= at)) {
+          places[i] <= places[j]
+        }
+      }
+    }
+
     if item.standing == :joint { ceiling = item.position }
     if item.standing == :own { places[at] = min(places[at], ceiling) }
   }
@@ -218,6 +269,7 @@ fn place_new_items(edit places: [Int], items: [Item]) {
   proved require own_places_rise(places, items)
   claim never panics
   claim moves_only(:new, places, old places, items) and are_placed_from(places, items, 0)
+  claim if old_places_rise(old places, items) { all_rise_from(places, 0) }
 
   floors = floors_of(places, items)
   var next = Int.max_value(), ceiling = Int.max_value()
@@ -231,6 +283,16 @@ fn place_new_items(edit places: [Int], items: [Item]) {
     invariant every earlier in 0..at {
       floors[earlier] <= ceiling
         and if items[earlier].standing == :own { places[earlier] <= ceiling }
+    }
+
+    // If the old items are all in order, nothing keeps a new one from the next.
+    invariant if old_places_rise(old places, items) {
+      all_rise_from(places, at)
+        and next <= ceiling
+        and (every later in at..items.size { next <= places[later] })
+        and every earlier in 0..at {
+          floors[earlier] <= next and (items[earlier].standing == :new or places[earlier] <= next)
+        }
     }
 
     if item.standing == :new {
@@ -247,11 +309,17 @@ fn floors_of(places: [Int], items: [Item]) -> List<Int> {
   proved require own_places_rise(places, items)
   claim never panics
   claim result.size == items.size and are_floors(result, places, items)
+  claim if old_places_rise(places, items) {
+    every at, item in items { item.standing == :new or result[at] <= places[at] }
+  }
 
   var floors = List<Int>(), floor = Int.min_value()
   for at, item in items {
     invariant every later in at..items.size {
-      if items[later].standing == :own { floor <= places[later] }
+      if items[later].standing == :own
+          or (items[later].standing == :joint and old_places_rise(places, items)) {
+        floor <= places[later]
+      }
     }
 
     floors.push(floor)

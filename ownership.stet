@@ -85,8 +85,10 @@ pub fn Table.submit(self, writer: Str, declaration: Declaration, force: Bool) ->
   // A field that's left out stays as it is while another writer owns it, and otherwise goes.
   claim if succeeds { result.drops_only_abandoned(self, writer, declaration) }
 
-  // The items that the writer alone owns are in their declared order.
-  claim if succeeds { result.orders_own_items(writer, declaration) }
+  // The items that the writer alone owns are in their declared order. So are all those that it
+  // declares in a list, if the record had the shared ones in that order.
+  claim if succeeds { result.has_order_of(writer, declaration) }
+  claim if succeeds { result.orders_around_shared(self, writer, declaration) }
 
   // Apart from those, the fields that stay keep their order, and new ones follow as declared.
   claim if succeeds { result.keeps_order(self, writer, declaration) }
@@ -109,7 +111,11 @@ pub fn Table.submit(self, writer: Str, declaration: Declaration, force: Bool) ->
 
   merged = @overridden(writer, declaration)
   proof ready_to_order(self, merged, writer, declaration)
-  merged.reordered(self, writer, declaration)
+  proof if @follows(writer, declaration) { same_order(self, merged, writer, declaration) }
+  ordered = merged.reordered(self, writer, declaration)
+  proof others_keep_their_order(self, ordered, writer, declaration)
+  proof shared_items_stay_in_order(self, ordered, writer, declaration)
+  ordered
 }
 
 // Returns the fields that this declaration would take from other writers.

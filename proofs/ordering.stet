@@ -14,8 +14,28 @@ spec fn is_in_table_order(items: [Item], standing: Standing) -> Bool {
   }
 }
 
+// Whether each item has its own position, and a new one's is behind all that are declared earlier.
 spec fn are_valid(items: [Item]) -> Bool {
-  items.all_distinct(item => item.position) and is_in_table_order(items, :new)
+  items.all_distinct(item => item.position)
+    and every_pair(items, (a, b) => b.standing != :new or a.position < b.position)
+}
+
+// Whether nothing has to move.
+spec fn is_settled_list(items: [Item]) -> Bool {
+  (every item in items { item.standing != :new })
+    and is_in_table_order(items, :own)
+    and if is_in_table_order(items, :joint) { every_pair(items, (a, b) => a.position < b.position) }
+}
+
+proof fn sorted_if_in_table_order(items: [Item], standing: Standing) {
+  require are_valid(items)
+  claim items
+      .filter(item => item.standing == standing)
+      .map(item => item.position)
+      .sorted((a, b) => a < b)
+    == is_in_table_order(items, standing)
+
+  pairs_of_filter(items, item => item.standing == standing, (a, b) => a.position <= b.position)
 }
 
 // Places that rise may be equal, since those items then take turns in their declared order.
@@ -23,6 +43,23 @@ spec fn own_places_rise(places: [Int], items: [Item]) -> Bool {
   places.size == items.size and every j in 0..items.size {
     every i in 0..j {
       if items[i].standing == :own and items[j].standing == :own { places[i] <= places[j] }
+    }
+  }
+}
+
+spec fn all_rise_from(places: [Int], start: Int) -> Bool {
+  every j in 0..places.size {
+    every i in 0..j { i < start or places[i] <= places[j] }
+  }
+}
+
+// Whether the old items have rising places, and each new one is behind the earlier joint ones.
+spec fn old_places_rise(places: [Int], items: [Item]) -> Bool {
+  places.size == items.size and every j in 0..items.size {
+    every i in 0..j {
+      if items[i].standing == :joint or (items[i].standing == :own and items[j].standing != :new) {
+        places[i] <= places[j]
+      }
     }
   }
 }
@@ -82,9 +119,18 @@ proof fn positions_rise(items: [Item], positions: [Size]) {
 
 // These are about the ranks of all a table's fields.
 
-// Whether these items have to be in their declared order.
-spec fn are_rivals(a: Item, b: Item) -> Bool {
-  a.list == b.list and a.standing != :joint and b.standing != :joint
+spec fn has_joint_in_order(items: [Item], list: [Step]) -> Bool {
+  every_pair(items, (a, b) => {
+    if a.list == list and b.list == list and a.standing == :joint and b.standing == :joint {
+      a.position < b.position
+    }
+  })
+}
+
+// Whether these two of the items have to be in their declared order.
+spec fn are_rivals(items: [Item], a: Item, b: Item) -> Bool {
+  a.list == b.list
+    and ((a.standing != :joint and b.standing != :joint) or has_joint_in_order(items, a.list))
 }
 
 // Whether sorting puts the field at position `a` before the one at `b`.
@@ -92,10 +138,12 @@ spec fn goes_before(ranks: [Rank], a: Int, b: Int) -> Bool {
   0 <= a < ranks.size and 0 <= b < ranks.size and ranks[a] < ranks[b]
 }
 
-spec fn ranks_own_items(ranks: [Rank], items: [Item]) -> Bool {
+spec fn ranks_rivals(ranks: [Rank], items: [Item]) -> Bool {
   every j in 0..items.size {
     every i in 0..j {
-      if are_rivals(items[i], items[j]) { goes_before(ranks, items[i].position, items[j].position) }
+      if are_rivals(items, items[i], items[j]) {
+        goes_before(ranks, items[i].position, items[j].position)
+      }
     }
   }
 }
@@ -111,7 +159,7 @@ spec fn leaves_other_ranks(ranks: [Rank], items: [Item]) -> Bool {
 spec fn are_settled(items: [Item]) -> Bool {
   every j in 0..items.size {
     items[j].standing != :new and every i in 0..j {
-      if are_rivals(items[i], items[j]) { items[i].position < items[j].position }
+      if are_rivals(items, items[i], items[j]) { items[i].position < items[j].position }
     }
   }
 }
@@ -119,6 +167,7 @@ spec fn are_settled(items: [Item]) -> Bool {
 proof fn one_list_of(items: [Item], id: [Step], list: [Item]) {
   require are_valid(items), list == items.filter(item => item.list == id)
   claim are_valid(list)
+  claim has_joint_in_order(list, id) == has_joint_in_order(items, id)
   claim if are_settled(items) { are_settled(list) }
   claim every item in list { item.list == id and items.has(item) }
   claim every j in 0..items.size {
@@ -171,12 +220,9 @@ spec fn Table.has_all_of(self, declaration: Declaration) -> Bool {
   every path, _ in declaration.values { @fields.has(path) }
 }
 
-// Whether the fields that `earlier` lacks are here in their declared order.
+// Whether each field that `earlier` lacks is behind all those that are declared before it.
 spec fn Table.is_ready_to_order(self, earlier: Table, declaration: Declaration) -> Bool {
-  every_pair(
-    declaration.values.keys(),
-    (a, b) => earlier.fields.has(a) or earlier.fields.has(b) or @precedes(a, b),
-  )
+  every_pair(declaration.values.keys(), (a, b) => earlier.fields.has(b) or @precedes(a, b))
 }
 
 spec fn Table.has_fields_of(self, other: Table) -> Bool {
@@ -222,6 +268,16 @@ proof fn ready_to_order(earlier: Table, merged: Table, writer: Str, declaration:
   keys_are_in_order(merged)
 }
 
+proof fn same_order(table: Table, same: Table, writer: Str, declaration: Declaration) {
+  require same.is_same_as(table)
+  claim same.has_order_of(writer, declaration) == table.has_order_of(writer, declaration)
+
+  prove every path: FieldPath {
+    same.fields.position(path) == table.fields.position(path)
+      and same.has_other_owner(path, writer) == table.has_other_owner(path, writer)
+  }
+}
+
 proof fn keys_are_in_order(table: Table) {
   claim every_pair(table.fields.keys(), (a, b) => table.precedes(a, b))
 }
@@ -240,7 +296,31 @@ proof fn items_are_valid(
   pairs_of_filter(
     declaration.values.keys(),
     path => path.last() is some(:item(_)),
-    (a, b) => a != b and (earlier.fields.has(a) or earlier.fields.has(b) or table.precedes(a, b)),
+    (a, b) => a != b and (earlier.fields.has(b) or table.precedes(a, b)),
+  )
+}
+
+proof fn joint_items_are_shared(
+  table: Table,
+  items: [Item],
+  list: [Step],
+  earlier: Table,
+  writer: Str,
+  declaration: Declaration,
+) {
+  require table.has_items(items, earlier, writer, declaration)
+  claim has_joint_in_order(items, list) == table.shares_in_order(list, table, writer, declaration)
+
+  pairs_of_filter(
+    declaration.values.keys(),
+    path => path.last() is some(:item(_)),
+    (a, b) => {
+      if are_items_of(list, a, b)
+          and table.has_other_owner(a, writer)
+          and table.has_other_owner(b, writer) {
+        table.precedes(a, b)
+      }
+    },
   )
 }
 
@@ -252,7 +332,7 @@ proof fn items_are_settled(
   declaration: Declaration,
 ) {
   require table.has_items(items, earlier, writer, declaration)
-  claim if table.orders_own_items(writer, declaration) and earlier.has_all_of(declaration) {
+  claim if table.has_order_of(writer, declaration) and earlier.has_all_of(declaration) {
     are_settled(items)
   }
 
@@ -261,6 +341,21 @@ proof fn items_are_settled(
     path => path.last() is some(:item(_)),
     (a, b) => table.orders_pair(a, b, writer),
   )
+  prove every item in items {
+    if table.has_order_of(writer, declaration) and has_joint_in_order(items, item.list) {
+      every_pair(
+        items,
+        (a, b) => a.list != item.list or b.list != item.list or a.position < b.position,
+      )
+    }
+  } by {
+    joint_items_are_shared(table, items, item.list, earlier, writer, declaration)
+    pairs_of_filter(
+      declaration.values.keys(),
+      path => path.last() is some(:item(_)),
+      (a, b) => not are_items_of(item.list, a, b) or table.precedes(a, b),
+    )
+  }
 }
 
 proof fn own_items_are_ordered(
@@ -272,11 +367,66 @@ proof fn own_items_are_ordered(
   writer: Str,
   declaration: Declaration,
 ) {
-  require before.has_items(items, earlier, writer, declaration), ranks_own_items(ranks, items)
+  require before.has_items(items, earlier, writer, declaration), ranks_rivals(ranks, items)
   require after.has_fields_of(before), after.is_ranked(before, ranks)
   claim after.orders_own_items(writer, declaration)
 
   prove every_pair(item_paths(declaration.values.keys()), (a, b) => after.orders_pair(a, b, writer))
+}
+
+proof fn shared_items_were_in_order(
+  before: Table,
+  after: Table,
+  list: [Step],
+  writer: Str,
+  declaration: Declaration,
+) {
+  require after.has_fields_of(before), after.moves_only_own_items(before, writer)
+  require after.shares_in_order(list, after, writer, declaration)
+  claim before.shares_in_order(list, before, writer, declaration)
+
+  prove every a: FieldPath {
+    every b: FieldPath {
+      if after.has_other_owner(a, writer)
+          and after.has_other_owner(b, writer)
+          and after.precedes(a, b) {
+        before.precedes(a, b)
+      }
+    }
+  }
+}
+
+proof fn all_items_are_ordered(
+  before: Table,
+  after: Table,
+  ranks: [Rank],
+  items: [Item],
+  earlier: Table,
+  writer: Str,
+  declaration: Declaration,
+) {
+  require before.has_items(items, earlier, writer, declaration), ranks_rivals(ranks, items)
+  require after.has_fields_of(before), after.is_ranked(before, ranks)
+  require after.moves_only_own_items(before, writer)
+  claim after.orders_around_shared(after, writer, declaration)
+
+  prove every list: FieldPath {
+    if after.shares_in_order(list, after, writer, declaration) {
+      after.orders_all_in(list, declaration)
+    }
+  } by {
+    shared_items_were_in_order(before, after, list, writer, declaration)
+    joint_items_are_shared(before, items, list, earlier, writer, declaration)
+    prove every_pair(
+      item_paths(declaration.values.keys()),
+      (a, b) => not are_items_of(list, a, b) or after.precedes(a, b),
+    )
+    pairs_of_filter(
+      declaration.values.keys(),
+      path => path.last() is some(:item(_)),
+      (a, b) => not are_items_of(list, a, b) or after.precedes(a, b),
+    )
+  }
 }
 
 proof fn only_own_items_move(
@@ -363,6 +513,23 @@ pub proof fn others_keep_their_order(
     path => before.is_kept(path, writer, declaration),
     (a, b) => after.is_own_item(a, writer) or after.is_own_item(b, writer) or after.precedes(a, b),
   )
+  pairs_of_filter(
+    before.fields.keys(),
+    path => after.has_other_owner(path, writer),
+    (a, b) => after.precedes(a, b),
+  )
+}
+
+proof fn shared_items_stay_in_order(
+  before: Table,
+  after: Table,
+  writer: Str,
+  declaration: Declaration,
+) {
+  require after.keeps_others_order(before, writer),
+    after.orders_around_shared(after, writer, declaration)
+  claim after.orders_around_shared(before, writer, declaration)
+
   pairs_of_filter(
     before.fields.keys(),
     path => after.has_other_owner(path, writer),
