@@ -130,7 +130,7 @@ To get past a refusal, have those writers submit parts that agree, still under t
 
 Values are compared by meaning and stored in one spelling, so `1.0` agrees with `1` and comes back as `1`. No number is rounded, but an integer of over 21 digits comes back with an exponent, as in `1e+21`, which many readers round or refuse. So make such an id a string. A declaration may be 100 levels deep.
 
-Time and memory grow with the total length of the record's paths, in which a long name or key counts again for each field inside it. So a declaration is refused with `json.Error` if its paths add up to more than `max_path_bytes`, which is 32 MB by default. A submission takes about 1 ms on 1,000 fields, and 0.6 s on 400,000, or about half as long again if it moves items. Fields that are 100 levels deep take about 60 times as long, and 10 KB each. So if you don't trust your writers, also limit their number, and the size of their names and declarations.
+Time and memory grow with the total length of the record's paths, in which a long name or key counts again for each field inside it. So a declaration is refused with `json.Error` if its paths add up to more than `max_path_bytes`, which is 32 MB by default. A submission takes about 1 ms on 1,000 fields, and 0.6 s on 400,000, or about half as long again if it moves items. `move_to` takes about as long as a submission from each writer, and then a save and a restore. Fields that are 100 levels deep take about 60 times as long, and 10 KB each. So if you don't trust your writers, also limit their number, and the size of their names and declarations.
 
 ## What's proved
 These are proved of the calls above, for every call that returns. That none of them panics or runs forever isn't proved.
@@ -183,4 +183,4 @@ These are proved for the order in which a declaration's fields were read. That t
 - It's only tested that an item keeps its key through later submissions.
 - It's only tested that `record()` is valid JSON which reads back as the same fields. So it's also only tested that `restore` accepts what was saved and keeps its order, and that `owned_by` is safe to submit again.
 
-Besides examples, the tests run generated submissions from three writers against a plain model, with names and keys that are easily confused, under each mix of the rules (tests/model.tests). They also try every short string of awkward characters as a key, an entry and a name, and every ownership of a small record by two writers.
+Besides examples, the tests run generated submissions from three writers against a plain model, with names and keys that are easily confused, under each mix of the rules (tests/model.tests). They move generated records between mixes of the rules (tests/drawn_moves.tests). They also try every short string of awkward characters as a key, an entry and a name, and every ownership of a small record by two writers.

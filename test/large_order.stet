@@ -1,5 +1,6 @@
 // A writer reverses a keyed list of 50,000 items, and puts a new item ahead of each. Another
-// writer tries the same on items that it only shares.
+// writer tries the same on items that it only shares. Then the first moves its own past shared
+// ones.
 
 import fieldowners { KeyedList, SharedRecord }
 
@@ -26,4 +27,14 @@ fn main() {
 
   bunched = env(names.reversed().map(name => "new-{name}") + names)
   check(anns.submit("bot", reversed).record() == bunched, "neither writer's order is lost")
+
+  evens = List.filled_by(count / 2, at => "{2 * at}")
+  odds = List.filled_by(count / 2, at => "{2 * at + 1}").reversed()
+  half_shared = anns.submit("bot", env(evens))
+  for declared in [env(odds + evens), env(evens + odds)] {
+    check(
+      half_shared.submit("ann", declared).record() == declared,
+      "her items pass the shared ones",
+    )
+  }
 }

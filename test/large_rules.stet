@@ -1,4 +1,5 @@
-// Two writers share large sets, and large keyed lists whose keys have a default.
+// Two writers share large sets, and large keyed lists whose keys have a default. Then a large
+// list is moved to such a key.
 
 import fieldowners { KeyedList, Place, SharedRecord }
 
@@ -33,4 +34,11 @@ fn main() {
   lists = [KeyedList { at: ["a"], key: ["id", "on"], defaults: [("on", :bool(true))] }]
   share(lists, [], `{"id":N}`, `{"id":N,"on":true}`)
   share(lists, [["a"]], `{"z":1,"id":N}`, `{"id":N,"on":true,"z":1}`)
+
+  moved = SharedRecord.new([KeyedList { at: ["a"], key: ["id"] }])
+    .submit("zed", list_of(`{"id":N}`, 0, count))
+    .submit("ann", list_of(`{"id":N}`, count / 2, count))
+    .move_to(lists)
+  expected = list_of(`{"id":N,"on":true}`, 0, count + count / 2)
+  check(moved.record() == expected, "a move only fills in the default")
 }
