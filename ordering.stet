@@ -153,7 +153,6 @@ fn item_places(items: [Item]) -> List<Int> {
   claim if is_in_table_order(items, :joint) { all_rise_from(result, 0) }
 
   var places = traded_places(items)
-  proof sorted_if_in_table_order(items, :joint)
   if positions_of(:joint, items).is_sorted() { pass_joint_items(edit places, items) }
   place_new_items(edit places, items)
   places
@@ -206,57 +205,22 @@ fn pass_joint_items(edit places: [Int], items: [Item]) {
   claim moves_only(:own, places, old places, items) and old_places_rise(places, items)
   claim if all_rise_from(old places, 0) { places == old places }
 
+  // The first pass puts each behind the joint item that's declared before it.
   var floor = Int.min_value()
   for at, item in items {
-    invariant moves_only(:own, places, old places, items)
-    invariant every later in at..items.size {
-      places[later] == (old places)[later]
-        and if items[later].standing == :joint or all_rise_from(old places, 0) {
-          floor <= places[later]
-        }
-    }
-
+    invariant are_raised_until(at, floor, places, old places, items)
     invariant if all_rise_from(old places, 0) { places == old places }
-    invariant every done in 0..at {
-      (if items[done].standing == :joint { places[done] <= floor })
-        and (old places)[done] <= places[done] <= max((old places)[done], floor)
-    }
-
-    invariant every j in 0..at {
-      every i in 0..j {
-        if items[i].standing != :new and items[j].standing == :own { places[i] <= places[j] }
-      }
-    }
 
     if item.standing == :joint { floor = item.position }
     if item.standing == :own { places[at] = max(places[at], floor) }
   }
 
+  // The second puts each ahead of the one that's declared after it.
   spec raised = places
   var ceiling = Int.max_value()
   for at, item in reverse items {
-    invariant moves_only(:own, places, old places, items)
-    invariant every earlier in 0..at {
-      places[earlier] == raised[earlier]
-        and if items[earlier].standing == :joint or all_rise_from(old places, 0) {
-          places[earlier] <= ceiling
-        }
-    }
-
+    invariant are_lowered_from(at, ceiling, places, raised, items)
     invariant if all_rise_from(old places, 0) { places == old places }
-    invariant every done in at..items.size {
-      (if items[done].standing == :joint { ceiling <= places[done] })
-        and min(raised[done], ceiling) <= places[done] <= raised[done]
-    }
-
-    invariant every j in at..items.size {
-      every i in 0..j {
-        if items[j].standing != :new
-            and (items[i].standing == :joint or (items[i].standing == :own and i >= at)) {
-          places[i] <= places[j]
-        }
-      }
-    }
 
     if item.standing == :joint { ceiling = item.position }
     if item.standing == :own { places[at] = min(places[at], ceiling) }

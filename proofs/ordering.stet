@@ -27,17 +27,6 @@ spec fn is_settled_list(items: [Item]) -> Bool {
     and if is_in_table_order(items, :joint) { every_pair(items, (a, b) => a.position < b.position) }
 }
 
-proof fn sorted_if_in_table_order(items: [Item], standing: Standing) {
-  require are_valid(items)
-  claim items
-      .filter(item => item.standing == standing)
-      .map(item => item.position)
-      .sorted((a, b) => a < b)
-    == is_in_table_order(items, standing)
-
-  pairs_of_filter(items, item => item.standing == standing, (a, b) => a.position <= b.position)
-}
-
 // Places that rise may be equal, since those items then take turns in their declared order.
 spec fn own_places_rise(places: [Int], items: [Item]) -> Bool {
   places.size == items.size and every j in 0..items.size {
@@ -68,6 +57,65 @@ spec fn moves_only(standing: Standing, places: [Int], before: [Int], items: [Ite
   places.size == items.size
     and before.size == items.size
     and every at, item in items { item.standing == standing or places[at] == before[at] }
+}
+
+// Whether the writer's own items before `end` are behind the earlier old ones, and none was moved
+// further than `floor`.
+spec fn are_raised_until(
+  end: Int,
+  floor: Int,
+  places: [Int],
+  before: [Int],
+  items: [Item],
+) -> Bool {
+  0 <= end <= items.size
+    and moves_only(:own, places, before, items)
+    and (every later in end..items.size {
+      places[later] == before[later]
+        and if items[later].standing == :joint or all_rise_from(before, 0) {
+          floor <= places[later]
+        }
+    })
+    and (every done in 0..end {
+      (if items[done].standing == :joint { places[done] <= floor })
+        and before[done] <= places[done] <= max(before[done], floor)
+    })
+    and every j in 0..end {
+      every i in 0..j {
+        if items[i].standing != :new and items[j].standing == :own { places[i] <= places[j] }
+      }
+    }
+}
+
+// Whether those from `start` on are also ahead of the later old ones, and none was moved further
+// than `ceiling`.
+spec fn are_lowered_from(
+  start: Int,
+  ceiling: Int,
+  places: [Int],
+  before: [Int],
+  items: [Item],
+) -> Bool {
+  0 <= start <= items.size
+    and moves_only(:own, places, before, items)
+    and (every earlier in 0..start {
+      places[earlier] == before[earlier]
+        and if items[earlier].standing == :joint or all_rise_from(before, 0) {
+          places[earlier] <= ceiling
+        }
+    })
+    and (every done in start..items.size {
+      (if items[done].standing == :joint { ceiling <= places[done] })
+        and min(before[done], ceiling) <= places[done] <= before[done]
+    })
+    and every j in start..items.size {
+      every i in 0..j {
+        if items[j].standing != :new
+            and (items[i].standing == :joint or (items[i].standing == :own and i >= start)) {
+          places[i] <= places[j]
+        }
+      }
+    }
 }
 
 // Whether the writer's own and new items from `start` on have rising places.
@@ -310,18 +358,6 @@ proof fn joint_items_are_shared(
 ) {
   require table.has_items(items, earlier, writer, declaration)
   claim has_joint_in_order(items, list) == table.shares_in_order(list, table, writer, declaration)
-
-  pairs_of_filter(
-    declaration.values.keys(),
-    path => path.last() is some(:item(_)),
-    (a, b) => {
-      if are_items_of(list, a, b)
-          and table.has_other_owner(a, writer)
-          and table.has_other_owner(b, writer) {
-        table.precedes(a, b)
-      }
-    },
-  )
 }
 
 proof fn items_are_settled(
