@@ -42,5 +42,5 @@ None.
 - `restore` refuses a field that has no owner, but can't tell that a value was edited by hand. The edited value belongs to the field's owners.
 - A saved record doesn't say what its rules were. `restore` accepts other rules if they give it the same paths, as with a new default for a member that's already in the key.
 - A move takes the writers' parts in the order of their names, and reports the first that's invalid or conflicts with earlier ones. An invalid part's error names its writer, and its path counts the items of that part.
-- If the new rules can read each part but not the record, a move fails with `json.Error`, and not `PartsDiffer`. That includes a record with over 32 MB more of paths than its parts add up to.
+- If the parts are valid and don't conflict, but the new rules can't read the record, a move fails with `json.Error`, and not `PartsDiffer`. That includes a record with over 32 MB more of paths than its parts add up to.
 - The messages of `Conflicts` and `PartsDiffer` have paths, with their items' keys and their sets' entries, and a conflict's owners, but no other values.

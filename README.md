@@ -179,7 +179,7 @@ These are proved for the order in which a declaration's fields were read. That t
 - Which JSON is refused, and what the error says, is only tested. That includes refusing two items with one key or two equal entries, and accepting a valid declaration that's within the limit. Also only tested are the defaults of `force` and `max_path_bytes`, the path and problem in a `Mismatch`, and the wording of messages.
 - It's only tested that leaving out a default and writing it out give the same values, and so the same owners and conflicts.
 - Apart from the orders above, just where a writer's own items go among those that others own is only tested. That covers which places they trade, how far one moves to pass a shared item, and how near a new item gets to the one that follows it.
-- It's only tested that a move succeeds whenever the parts add up to the record, and that one to the same rules changes nothing.
+- It's only tested that a move succeeds whenever the parts add up to the record, and that one to the same rules changes nothing. That a move keeps the values and order of the old record's text also rests on `record()` reading back as it was written, below.
 - It's only tested that an item keeps its key through later submissions.
 - It's only tested that `record()` is valid JSON which reads back as the same fields. So it's also only tested that `restore` accepts what was saved and keeps its order, and that `owned_by` is safe to submit again.
 
