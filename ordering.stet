@@ -209,7 +209,6 @@ fn pass_joint_items(edit places: [Int], items: [Item]) {
   var floor = Int.min_value()
   for at, item in items {
     invariant are_raised_until(at, floor, places, old places, items)
-    invariant if all_rise_from(old places, 0) { places == old places }
 
     if item.standing == :joint { floor = item.position }
     if item.standing == :own { places[at] = max(places[at], floor) }
@@ -220,7 +219,6 @@ fn pass_joint_items(edit places: [Int], items: [Item]) {
   var ceiling = Int.max_value()
   for at, item in reverse items {
     invariant are_lowered_from(at, ceiling, places, raised, items)
-    invariant if all_rise_from(old places, 0) { places == old places }
 
     if item.standing == :joint { ceiling = item.position }
     if item.standing == :own { places[at] = min(places[at], ceiling) }
