@@ -201,7 +201,7 @@ pub fn SharedRecord.submit(
       and result.table.follows(writer, declared)
       and result.table.takes_only_overwritten(@table, writer, declared)
       and result.table.drops_only_abandoned(@table, writer, declared)
-      and result.table.orders_own_items(writer, declared)
+      and result.table.has_order_of(writer, declared)
       and result.table.keeps_order(@table, writer, declared)
   }
 
