@@ -63,3 +63,17 @@ test "a record that's past the default limit is moved only with a higher one" {
   expect config.move_to() fails json.Error { .. }
   expect config.move_to(max_path_bytes: 50_000_000).record() == inside_long_name(40)
 }
+
+test "a move reads the record until it has 32 MB more of paths than the parts add up to" {
+  // Bot's part gets the short default as its key, but in the record its members are under Ann's.
+  members = List.filled_by(40, name => "\"{name}\":1").join(",")
+  anns = `{"pods":[{"id":1,"name":"` + "a".repeat(1_000_000) + `"}]}`
+  bots = `{"pods":[{"id":1,` + members + "}]}"
+  by_name = [KeyedList { at: ["pods"], key: ["name"], defaults: [("name", :text("b"))] }]
+  parts = SharedRecord.new(by_name).submit("ann", anns).submit("bot", bots)
+  limit = parts.ownership().keys().join("").size + 32_000_000
+
+  before = SharedRecord.new(keyed_lists()).submit("ann", anns).submit("bot", bots)
+  reason = "takes the fields' paths past max_path_bytes, which is {limit}"
+  expect before.move_to(by_name) fails json.Error { reason: reason, .. }
+}

@@ -170,3 +170,46 @@ test "later submissions follow the new rules, even if the record was empty" {
   after = moved(SharedRecord.new()).submit("ann", `{"tags":["a"]}`).submit("bot", `{"tags":["b"]}`)
   expect after.record() == `{"tags":["a","b"]}`
 }
+
+test "an object that's no longer owned whole is shared member by member" {
+  after = SharedRecord.new(whole_objects: [["selector"]])
+    .submit("ann", `{"selector":{"y":1,"x":2}}`)
+    .submit("bot", `{"selector":{"x":2,"y":1}}`)
+    .move_to()
+  expect after.record() == `{"selector":{"x":2,"y":1}}`
+  expect rows(after) == ["selector: ann bot", "selector.x: ann bot", "selector.y: ann bot"]
+
+  narrowed = after.submit("ann", `{"selector":{"x":2}}`)
+  expect narrowed.record() == after.record()
+  expect narrowed.submit("bot", `{}`).record() == `{"selector":{"x":2}}`
+}
+
+test "a writer's usual declaration may conflict after a move" {
+  bots = `{"tags":["b","a"]}`
+  after = SharedRecord.new(sets: [["tags"]])
+    .submit("ann", `{"tags":["a","b"]}`)
+    .submit("bot", bots)
+    .move_to()
+  expect after.record() == `{"tags":["a","b"]}` and rows(after) == ["tags: ann bot"]
+  expect after.submit("bot", bots) fails Conflicts {
+    fields: [Conflict { path: "tags", owners: ["ann"] }],
+  }
+}
+
+test "a writer's usual declaration may mean something else after a move" {
+  anns = `{"ports":[{"port":53}]}`
+  udp_by_default = [KeyedList { ..new_lists[0], defaults: [("protocol", :text("UDP"))] }]
+  after = SharedRecord.new(new_lists).submit("ann", anns).move_to(udp_by_default)
+  expect after.record() == `{"ports":[{"port":53,"protocol":"TCP"}]}`
+  expect after.submit("ann", anns).record() == `{"ports":[{"port":53,"protocol":"UDP"}]}`
+}
+
+test "a move takes the parts in the order of their writers' names" {
+  before = SharedRecord.new()
+    .submit("zed", `{"selector":{"z":1}}`)
+    .submit("bot", `{"selector":{"b":1}}`)
+    .submit("ann", `{"selector":{"a":1}}`)
+  expect before.move_to(whole_objects: [["selector"]]) fails Conflicts {
+    fields: [Conflict { path: "selector", owners: ["ann"] }],
+  }
+}

@@ -56,6 +56,15 @@ test "items that were shared take my order when I next submit" {
   expect config.submit("bot", env("b a")).record() == env("b a")
 }
 
+test "my order is taken only once I declare what's still shared in the record's order" {
+  var config = empty().submit("ann", env("a b c")).submit("bot", env("a b"))
+  config = config.submit("ann", env("c b a"))
+  expect config.record() == env("a b c")
+  config = config.submit("bot", env("b"))
+  expect config.record() == env("a b c")
+  expect config.submit("ann", env("c b a")).record() == env("c b a")
+}
+
 test "a whole item that I take by force trades places with my others" {
   config = SharedRecord.new(keyed_lists, whole_objects: [["env"]])
     .submit("bot", env("t x"))

@@ -106,6 +106,12 @@ test "a value that was edited by hand belongs to the field's owners" {
   expect conflicts(config, "ann", `{"pods": [{"id": 2, "cpu": 4}]}`) == "pods[id=2].cpu: bot"
 }
 
+test "an ownership from another save is accepted if it has the same paths" {
+  earlier = SharedRecord.new().submit("ann", `{"n":2}`)
+  later = earlier.submit("bot", `{"n":5}`, force: true)
+  expect SharedRecord.restore(later.record(), earlier.ownership()).owned_by("ann") == `{"n":5}`
+}
+
 test "a list can be keyed later, by submitting what each writer owns to a new record" {
   declaration = `{"pods":[{"id":1},{"id":2}]}`
   unkeyed = SharedRecord.new().submit("ann", declaration).submit("bot", declaration)

@@ -40,6 +40,16 @@ test "each item of a keyed list may be owned whole" {
   expect forced.owned_by("ann") == `{"volumes":[]}`
 }
 
+test "a star stands for a member of each item, and not for the items" {
+  config = SharedRecord.new(volumes, whole_objects: [["volumes", "*"]])
+    .submit("ann", `{"volumes":[{"name":"data","emptyDir":{"medium":"Memory"}}]}`)
+    .submit("bot", `{"volumes":[{"name":"data","claim":"fast"}]}`)
+  expect config.record()
+    == `{"volumes":[{"name":"data","emptyDir":{"medium":"Memory"},"claim":"fast"}]}`
+  expect conflicts(config, "cat", `{"volumes":[{"name":"data","emptyDir":{}}]}`)
+    == `volumes[name="data"].emptyDir: ann`
+}
+
 test "an item that's owned whole still needs a key of its own" {
   (item, path) =
     each((`7`, "volumes[1]"), (`{"name":"a","b":1}`, "volumes[1]"), (`{}`, "volumes[1].name"))
