@@ -167,7 +167,7 @@ These are proved for the order in which a declaration's fields were read. That t
 - A list is keyed by the first `KeyedList` that matches it. If none does, it's a set exactly when it's at a set's place.
 - Two items of a list are the same item exactly when every member of their keys is equal, once defaults are filled in. Two entries are the same exactly when they're equal. Strings are compared exactly, and a string never equals a number or a boolean.
 
-**What comes out** (fields.stet, writing.stet and restoring.stet)
+**What comes out** (fields.stet, writing.stet, listing.stet and restoring.stet)
 - No two paths are spelled alike.
 - `ownership()` has a row for each field, with just its owners, and no other rows. Rows and owners are sorted.
 - `record()` writes out every field and no others, each inside its parent, in the record's order. `owned_by` does the same for one writer's fields.

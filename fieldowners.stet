@@ -16,10 +16,11 @@ import ./defaults
 import ./fields { FieldPath, path_spelling, spell_path }
 import ./json_text { is_declared_by }
 import ./keys
+import ./listing { is_ascending, list_owners, lists_owners }
 import ./moving { is_laid_out_as, with_owners_from }
 import ./ownership {
-  Blocked, Field, Table, entries_stay, lists_owners, nothing_is_blended, others_are_undisturbed,
-  others_keep_their_order, unshared_lists_are_as_declared,
+  Blocked, Table, entries_stay, nothing_is_blended, others_are_undisturbed, others_keep_their_order,
+  unshared_lists_are_as_declared,
 }
 import ./places
 import ./reading { read_declaration }
@@ -48,8 +49,9 @@ pub type KeyDefault = defaults.KeyDefault
 // A number in any of JSON's spellings.
 pub type JsonNumber = defaults.JsonNumber
 
-// Maps each field's path, such as containers[name="web"].image, to its owners' names, sorted.
-pub type Ownership = Map<Text, List<Text>>
+// A Map<Text, List<Text>> from each field's path, such as containers[name="web"].image, to its
+// owners' names, sorted.
+pub type Ownership = listing.Ownership
 
 // A field that a submission would take from `owners`, who are its other writers, sorted.
 pub data Conflict { path: Text, owners: List<Text> }
@@ -397,29 +399,7 @@ pub fn SharedRecord.ownership(self) -> Ownership {
   claim lists_owners(result, @table.fields)
   claim is_ascending(result.keys()) and every _, owners in result { is_ascending(owners) }
 
-  var rows = @table.fields.map((path, field) => row_of(path, field))
-  rows.sort()
-  prove rows.all_distinct(row => row.0)
-  prove every at in 1..rows.size { rows[at - 1].0 < rows[at].0 }
-  spec sorted = rows
-
-  // Map.of_pairs would do, but it claims nothing about the order.
-  var ownership = Ownership()
-  for at, (spelled, owners) in take rows {
-    invariant ownership.size == at and every done in 0..at {
-      ownership.key_at(done) == sorted[done].0 and ownership.value_at(done) == sorted[done].1
-    }
-
-    ownership[spelled] = owners
-  }
-
-  ownership
-}
-
-fn row_of(path: FieldPath, field: Field) -> (Text, List<Text>) {
-  claim result.0 == path_spelling(path) and field.is_owned_by(result.1) and is_ascending(result.1)
-
-  (spell_path(path), field.owners.keys().sorted())
+  list_owners(@table)
 }
 
 // The claims are written in terms of these definitions.
@@ -427,9 +407,6 @@ fn row_of(path: FieldPath, field: Field) -> (Text, List<Text>) {
 internal spec fn SharedRecord.is_same_as(self, other: SharedRecord) -> Bool {
   @rules == other.rules and @table.is_same_as(other.table)
 }
-
-// Whether these are sorted, with none repeated.
-spec fn is_ascending(texts: [Text]) -> Bool { texts.strictly_sorted((a, b) => a < b) }
 
 // Whether this conflict names the field at `path`, and its owners other than `writer`.
 spec fn SharedRecord.reports(self, conflict: Conflict, path: FieldPath, writer: Str) -> Bool {

@@ -3,7 +3,7 @@
 part ordering, proofs/ordering, proofs/ownership
 
 import ./declaration { Declaration }
-import ./fields { FieldPath, Step, Value, path_spelling }
+import ./fields { FieldPath, Step, Value }
 import ./rules { Rules }
 
 pub data Field { value: Value, owners: Set<Text> }
@@ -500,20 +500,4 @@ pub spec fn every_pair<T: Exact>(list: [T], holds: fn(T, T) -> Bool) -> Bool {
 // Whether both have the same fields in the same order, with the same values and owners.
 pub spec fn Table.is_same_as(self, other: Table) -> Bool {
   identical(@fields.entry_list(), other.fields.entry_list())
-}
-
-// Whether `ownership` has a row for each field, with just its owners, and no other rows.
-pub spec fn lists_owners(ownership: Map<Text, List<Text>>, fields: Map<FieldPath, Field>) -> Bool {
-  (every path, field in fields {
-    any spelled, owners in ownership {
-      spelled == path_spelling(path) and field.is_owned_by(owners)
-    }
-  })
-    and every spelled, _ in ownership {
-      any path, _ in fields { spelled == path_spelling(path) }
-    }
-}
-
-pub spec fn Field.is_owned_by(self, owners: [Text]) -> Bool {
-  every owner: Text { @owners.has(owner) == owners.has(owner) }
 }

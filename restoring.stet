@@ -6,7 +6,8 @@ import json
 import ./declaration { Declaration }
 import ./fields { FieldPath, Step, path_spelling, spell_path }
 import ./keys { keyed_list_at, list_for }
-import ./ownership { Field, Table, Unsound, is_sound, lists_owners }
+import ./listing { Ownership, is_owned_by, lists_owners }
+import ./ownership { Field, Table, Unsound, is_sound }
 import ./reading { read_declaration }
 import ./rules { Rules }
 
@@ -24,7 +25,7 @@ pub Mismatch is Shown {
   fn text(self) -> Text { "{@path} {@problem.description}" }
 }
 
-pub fn restore_table(record: Str, ownership: Map<Text, List<Text>>, rules: Rules) -> Table
+pub fn restore_table(record: Str, ownership: Ownership, rules: Rules) -> Table
     fails Mismatch | json.Error {
   claim (fails json.Error { .. }) == (read_record(record, ownership, rules) fails)
   claim if succeeds {
@@ -68,15 +69,14 @@ pub fn restore_table(record: Str, ownership: Map<Text, List<Text>>, rules: Rules
 // some way past that lets a Mismatch say what's wrong with one that doesn't fit.
 const max_unlisted_path_bytes = 32_000_000
 
-pub fn read_record(record: Str, ownership: Map<Text, List<Text>>, rules: Rules) -> Declaration
+pub fn read_record(record: Str, ownership: Ownership, rules: Rules) -> Declaration
     fails json.Error {
   listed = ownership.map((path, _) => path.size).sum()
   read_declaration(record, rules, listed + max_unlisted_path_bytes)
 }
 
 // Gives each of a record's fields its owners.
-fn with_owners(record: Declaration, ownership: Map<Text, List<Text>>) -> Map<FieldPath, Field>
-    fails Mismatch {
+fn with_owners(record: Declaration, ownership: Ownership) -> Map<FieldPath, Field> fails Mismatch {
   claim if succeeds { is_pairing(result, record, ownership) }
   claim every table: Table {
     if is_pairing(table.fields, record, ownership) { succeeds }
@@ -90,7 +90,7 @@ fn with_owners(record: Declaration, ownership: Map<Text, List<Text>>) -> Map<Fie
 
     invariant every each, field in fields {
       not field.owners.has("") and any spelled, owners in ownership {
-        spelled == path_spelling(each) and field.is_owned_by(owners) and paths.has(spelled)
+        spelled == path_spelling(each) and is_owned_by(field, owners) and paths.has(spelled)
       }
     }
 
@@ -135,19 +135,14 @@ fn mismatch(path: [Step], problem: Problem) -> Mismatch {
 
 // Whether the table has just the record's fields, with the owners that `ownership` lists, and each
 // of those owners has a name and owns the keys of its items.
-pub spec fn fits(
-  table: Table,
-  record: Declaration,
-  ownership: Map<Text, List<Text>>,
-  rules: Rules,
-) -> Bool {
+pub spec fn fits(table: Table, record: Declaration, ownership: Ownership, rules: Rules) -> Bool {
   is_pairing(table.fields, record, ownership) and owners_own_keys(table, rules)
 }
 
 pub spec fn is_pairing(
   fields: Map<FieldPath, Field>,
   record: Declaration,
-  ownership: Map<Text, List<Text>>,
+  ownership: Ownership,
 ) -> Bool {
   (every path: FieldPath { fields.get(path)?.value == record.values.get(path) })
     and lists_owners(ownership, fields)

@@ -7,7 +7,7 @@ proof fn only_one_pairing(
   table: Table,
   fields: Map<FieldPath, Field>,
   record: Declaration,
-  ownership: Map<Text, List<Text>>,
+  ownership: Ownership,
 ) {
   require is_pairing(table.fields, record, ownership), is_pairing(fields, record, ownership)
   claim every path: FieldPath { fields.get(path) == table.fields.get(path) }
@@ -17,7 +17,7 @@ proof fn sound_if_paired(
   table: Table,
   fields: Map<FieldPath, Field>,
   record: Declaration,
-  ownership: Map<Text, List<Text>>,
+  ownership: Ownership,
 ) {
   require is_pairing(table.fields, record, ownership), is_pairing(fields, record, ownership)
   claim is_sound(fields)
@@ -29,7 +29,7 @@ proof fn keys_owned_if_paired(
   table: Table,
   other: Table,
   record: Declaration,
-  ownership: Map<Text, List<Text>>,
+  ownership: Ownership,
   rules: Rules,
 ) {
   require fits(table, record, ownership, rules), is_pairing(other.fields, record, ownership)
