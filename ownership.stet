@@ -389,114 +389,6 @@ pub spec fn Table.kept_then_new(self, writer: Str, declaration: Declaration) -> 
     + declaration.values.keys().filter(path => not @fields.has(path))
 }
 
-pub spec fn Table.precedes(self, first: [Step], second: [Step]) -> Bool {
-  @fields.position(first) is some(a) and @fields.position(second) is some(b) and a < b
-}
-
-// Whether this is an item of a keyed list, and nobody but `writer` owns it.
-pub spec fn Table.is_own_item(self, path: [Step], writer: Str) -> Bool {
-  path.last() is some(:item(_)) and not @has_other_owner(path, writer)
-}
-
-// Whether, in each keyed list, the items that `writer` alone owns are in their declared order.
-pub spec fn Table.orders_own_items(self, writer: Str, declaration: Declaration) -> Bool {
-  every_pair(declaration.values.keys(), (a, b) => @orders_pair(a, b, writer))
-}
-
-pub spec fn Table.orders_pair(self, a: [Step], b: [Step], writer: Str) -> Bool {
-  if @is_own_item(a, writer) and @is_own_item(b, writer) and a[..a.size - 1] == b[..b.size - 1] {
-    @precedes(a, b)
-  }
-}
-
-// Whether each keyed list has all of its declared items in their declared order, if `earlier` has
-// the shared ones among them in that order.
-pub spec fn Table.orders_around_shared(
-  self,
-  earlier: Table,
-  writer: Str,
-  declaration: Declaration,
-) -> Bool {
-  every list: FieldPath {
-    if @shares_in_order(list, earlier, writer, declaration) { @orders_all_in(list, declaration) }
-  }
-}
-
-pub spec fn Table.shares_in_order(
-  self,
-  list: [Step],
-  earlier: Table,
-  writer: Str,
-  declaration: Declaration,
-) -> Bool {
-  every_pair(declaration.values.keys(), (a, b) => {
-    if are_items_of(list, a, b) and @has_other_owner(a, writer) and @has_other_owner(b, writer) {
-      earlier.precedes(a, b)
-    }
-  })
-}
-
-pub spec fn Table.orders_all_in(self, list: [Step], declaration: Declaration) -> Bool {
-  every_pair(declaration.values.keys(), (a, b) => not are_items_of(list, a, b) or @precedes(a, b))
-}
-
-pub spec fn are_items_of(list: [Step], a: [Step], b: [Step]) -> Bool {
-  a.last() is some(:item(_))
-    and a[..a.size - 1] == list
-    and b.last() is some(:item(_))
-    and b[..b.size - 1] == list
-}
-
-// Whether the items are in their declared order, as far as `writer` has a say in that.
-pub spec fn Table.has_order_of(self, writer: Str, declaration: Declaration) -> Bool {
-  @orders_own_items(writer, declaration) and @orders_around_shared(self, writer, declaration)
-}
-
-// Whether the fields that stayed are in their earlier order, followed by the new ones as declared,
-// apart from the items that `writer` alone owns.
-pub spec fn Table.keeps_order(self, earlier: Table, writer: Str, declaration: Declaration) -> Bool {
-  every_pair(
-    earlier.kept_then_new(writer, declaration),
-    (a, b) => @is_own_item(a, writer) or @is_own_item(b, writer) or @precedes(a, b),
-  )
-}
-
-// Whether each declared keyed list that has no other owner has just the declared items, in order.
-pub spec fn Table.has_unshared_lists_as_declared(
-  self,
-  writer: Str,
-  declaration: Declaration,
-) -> Bool {
-  every list, value in declaration.values {
-    if list.size > 0 and value == :keyed_list and not @has_other_owner(list, writer) {
-      contents_of(list, @fields.keys()) == contents_of(list, declaration.values.keys())
-    }
-  }
-}
-
-pub spec fn contents_of(list: [Step], paths: [FieldPath]) -> [FieldPath] {
-  paths.filter(path => is_directly_in(list, path))
-}
-
-pub spec fn is_directly_in(list: [Step], path: [Step]) -> Bool {
-  path.size == list.size + 1 and path[..list.size] == list
-}
-
-// Whether the fields that other writers still own are in their earlier order.
-pub spec fn Table.keeps_others_order(self, earlier: Table, writer: Str) -> Bool {
-  every_pair(
-    earlier.fields.keys().filter(path => @has_other_owner(path, writer)),
-    (a, b) => @precedes(a, b),
-  )
-}
-
-// Whether this holds of each element and each later one.
-pub spec fn every_pair<T: Exact>(list: [T], holds: fn(T, T) -> Bool) -> Bool {
-  every j in 0..list.size {
-    every i in 0..j { holds(list[i], list[j]) }
-  }
-}
-
 // Whether both have the same fields in the same order, with the same values and owners.
 pub spec fn Table.is_same_as(self, other: Table) -> Bool {
   identical(@fields.entry_list(), other.fields.entry_list())
