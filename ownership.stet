@@ -1,6 +1,7 @@
-// The rules of ownership, on a record that has been taken apart into fields.
+// The rules of ownership, on a record that has been taken apart into fields. Conflicts, order, and
+// sets and whole objects each have a part, with the definitions that their claims use.
 
-part ordering, proofs/ordering, proofs/ownership
+part conflicts, ordering, sets_and_wholes, proofs/ordering, proofs/ownership
 
 import ./declaration { Declaration }
 import ./fields { FieldPath, Step, Value }
@@ -16,9 +17,6 @@ pub type Table { pub readonly fields: Map<FieldPath, Field> }
   claim every path, field in @fields {
     every depth in 1..path.size { encloses(@fields.get(path[..depth]), path[depth], field) }
   }
-
-// The other writers' fields that kept a declaration from being accepted.
-pub data Blocked { paths: List<FieldPath> }
 
 // A field that has no owner, or has one who doesn't own everything around it.
 pub type Unsound = unowned(FieldPath) | not_enclosed(FieldPath)
@@ -116,25 +114,6 @@ pub fn Table.submit(self, writer: Str, declaration: Declaration, force: Bool) ->
   proof others_keep_their_order(self, ordered, writer, declaration)
   proof shared_items_stay_in_order(self, ordered, writer, declaration)
   ordered
-}
-
-// Returns the fields that this declaration would take from other writers.
-fn Table.conflicts(self, writer: Str, declaration: Declaration) -> List<FieldPath> {
-  claim every path: FieldPath {
-    result.has(path) == @is_in_the_way(path, writer, declaration)
-  }
-
-  claim result.all_distinct(path => path)
-
-  var paths = List<FieldPath>()
-  for path, field in @fields {
-    proof ruled_out_if_overwritten(self, path, declaration)
-    if field.owners.any(owner => owner != writer) and declaration.rules_out(path, field.value) {
-      paths.push(path)
-    }
-  }
-
-  paths
 }
 
 // Returns the table with this declaration in place of the writer's last one, whatever conflicts.
@@ -260,30 +239,6 @@ pub spec fn Table.has_other_owner(self, path: [Step], writer: Str) -> Bool {
   @fields.get(path) is some(field) and any owner in field.owners { owner != writer }
 }
 
-// Whether the record and the declaration both have this field, with different values.
-pub spec fn Table.differs(self, path: [Step], declaration: Declaration) -> Bool {
-  @fields.get(path) is some(field)
-    and declaration.values.get(path) is some(value)
-    and value != field.value
-}
-
-// Whether the declaration changes the value of this field, or of one around it.
-pub spec fn Table.is_overwritten(self, path: [Step], declaration: Declaration) -> Bool {
-  @differs(path, declaration) or any depth in 1..path.size { @differs(path[..depth], declaration) }
-}
-
-// Whether the declaration gives another writer's field a different value.
-pub spec fn Table.has_conflict(self, writer: Str, declaration: Declaration) -> Bool {
-  any path, _ in @fields {
-    @has_other_owner(path, writer) and @differs(path, declaration)
-  }
-}
-
-// Whether another writer would lose this field if the declaration were accepted.
-pub spec fn Table.is_in_the_way(self, path: [Step], writer: Str, declaration: Declaration) -> Bool {
-  @has_other_owner(path, writer) and @is_overwritten(path, declaration)
-}
-
 // Whether everyone but `writer` owns just what they did, less what the declaration overwrote.
 pub spec fn Table.takes_only_overwritten(
   self,
@@ -324,47 +279,6 @@ pub spec fn Table.keeps_others_fields(self, earlier: Table, writer: Str) -> Bool
   every path, field in earlier.fields {
     every owner in field.owners {
       owner == writer or (@owns(owner, path) and @value_at(path) == field.value)
-    }
-  }
-}
-
-pub spec fn Table.obeys(self, rules: Rules) -> Bool {
-  every path, field in @fields { rules.allows(path, field.value) }
-}
-
-// Whether everyone but `writer` still has their entries, except where force left no room for one.
-pub spec fn Table.keeps_others_entries(
-  self,
-  earlier: Table,
-  writer: Str,
-  declaration: Declaration,
-  force: Bool,
-) -> Bool {
-  every path, field in earlier.fields {
-    if path.last() is some(:entry(_)) and not (force and declaration.has_no_room_for(path)) {
-      every owner in field.owners { owner == writer or @owns(owner, path) }
-    }
-  }
-}
-
-// Whether no object that's owned whole has fields inside it, and each of its owners has either just
-// declared its value, or owned that value already.
-pub spec fn Table.blends_nothing_whole(
-  self,
-  earlier: Table,
-  writer: Str,
-  declaration: Declaration,
-  rules: Rules,
-) -> Bool {
-  every path, field in @fields {
-    if rules.is_whole_at(path) {
-      field.value != :object and every owner in field.owners {
-        if owner == writer {
-          declaration.values.get(path) == field.value
-        } else {
-          earlier.owns(owner, path) and earlier.value_at(path) == field.value
-        }
-      }
     }
   }
 }

@@ -1,4 +1,4 @@
-// What the proofs in ownership.stet need, and a reader of its claims doesn't.
+// What the proofs in ownership.stet and conflicts.stet need, and a reader of their claims doesn't.
 
 part of ownership
 
@@ -61,34 +61,6 @@ proof fn overwriting_is_differing(
 ) {
   require table.is_in_the_way(path, writer, declaration)
   claim table.has_conflict(writer, declaration)
-}
-
-// Writers can't disagree on an entry, so it's only overwritten along with something around it.
-pub proof fn entries_stay(
-  before: Table,
-  after: Table,
-  writer: Str,
-  declaration: Declaration,
-  force: Bool,
-  rules: Rules,
-) {
-  require before.obeys(rules), every path, value in declaration.values { rules.allows(path, value) }
-  require after.takes_only_overwritten(before, writer, declaration)
-  require force or after.keeps_others_fields(before, writer)
-  claim after.keeps_others_entries(before, writer, declaration, force)
-}
-
-pub proof fn nothing_is_blended(
-  before: Table,
-  after: Table,
-  writer: Str,
-  declaration: Declaration,
-  rules: Rules,
-) {
-  require after.obeys(rules), after.follows(writer, declaration)
-  require after.takes_only_overwritten(before, writer, declaration)
-  require after.drops_only_abandoned(before, writer, declaration)
-  claim after.blends_nothing_whole(before, writer, declaration, rules)
 }
 
 // Whether nobody but `writer` has gained a field, and the others' declarations are still in effect.
