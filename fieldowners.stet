@@ -203,8 +203,8 @@ pub fn SharedRecord.submit(
       and result.table.follows(writer, declared)
       and result.table.takes_only_overwritten(@table, writer, declared)
       and result.table.drops_only_abandoned(@table, writer, declared)
-      and result.table.has_order_of(writer, declared)
-      and result.table.keeps_order(@table, writer, declared)
+      and result.table.needs_no_reordering(writer, declared)
+      and result.table.keeps_order_except_own_items(@table, writer, declared)
   }
 
   // Another writer's entry stays in its set, unless another kind of value is forced around it. And
@@ -218,13 +218,13 @@ pub fn SharedRecord.submit(
   // writers still own keep their order.
   claim if succeeds and read_declaration(declaration, @rules, max_path_bytes) returns declared {
     result.table.has_unshared_lists_as_declared(writer, declared)
-      and result.table.keeps_others_order(@table, writer)
+      and result.table.keeps_order_of_others_fields(@table, writer)
   }
 
   // Where the items that it shares are declared in the record's order, all the items that it
   // declares in that list come out in its order.
   claim if succeeds and read_declaration(declaration, @rules, max_path_bytes) returns declared {
-    result.table.orders_around_shared(@table, writer, declared)
+    result.table.has_lists_as_declared_if_shared_were(@table, writer, declared)
   }
 
   // A declaration whose fields are in effect already is accepted, and changes at most their order.
@@ -234,7 +234,7 @@ pub fn SharedRecord.submit(
     if @table.follows(writer, declared) {
       succeeds
         and result.table.fields == @table.fields
-        and if @table.has_order_of(writer, declared) { result.is_same_as(self) }
+        and if @table.needs_no_reordering(writer, declared) { result.is_same_as(self) }
     }
   }
 

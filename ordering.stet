@@ -20,9 +20,9 @@ fn Table.reordered(take self, earlier: Table, writer: Str, declaration: Declarat
   proved require @has_all_of(declaration), @is_ready_to_order(earlier, declaration)
   claim never panics
   claim result.has_fields_of(old self)
-  claim result.has_order_of(writer, declaration)
+  claim result.needs_no_reordering(writer, declaration)
   claim result.moves_only_own_items(old self, writer)
-  claim if (old self).has_order_of(writer, declaration) and earlier.has_all_of(declaration) {
+  claim if (old self).needs_no_reordering(writer, declaration) and earlier.has_all_of(declaration) {
     result.is_same_as(old self)
   }
 
@@ -324,78 +324,24 @@ fn Table.sorted_by(take self, ranks: [Rank]) -> Table {
   Table { fields }
 }
 
-// The claims on order are written in terms of these definitions.
-
-pub spec fn Table.precedes(self, first: [Step], second: [Step]) -> Bool {
-  @fields.position(first) is some(a) and @fields.position(second) is some(b) and a < b
-}
-
-// Whether this is an item of a keyed list, and nobody but `writer` owns it.
-pub spec fn Table.is_own_item(self, path: [Step], writer: Str) -> Bool {
-  path.last() is some(:item(_)) and not @has_other_owner(path, writer)
-}
+// The claims on order are written in terms of these definitions, which are of two kinds.
+//
+// What comes out as declared:
+// - `has_own_items_as_declared` holds of every list. `has_unshared_lists_as_declared` is what it
+//   comes to in a list that has no other writer.
+// - `has_lists_as_declared_if_shared_are` says more of a list whose shared items are in their
+//   declared order. `has_lists_as_declared_if_shared_were` is the same rule as a writer would put
+//   it, by the order that they had before. The two agree because shared items never move.
+// - `needs_no_reordering` is the first of each pair, which look at one table alone. A submission
+//   leaves it true, and moves nothing if it's true already. So repeating one changes nothing.
+//
+// What keeps its earlier order:
+// - `keeps_order_except_own_items` covers everything else. `keeps_order_of_others_fields` is the
+//   part of it that other writers rely on.
 
 // Whether, in each keyed list, the items that `writer` alone owns are in their declared order.
-pub spec fn Table.orders_own_items(self, writer: Str, declaration: Declaration) -> Bool {
-  every_pair(declaration.values.keys(), (a, b) => @orders_pair(a, b, writer))
-}
-
-pub spec fn Table.orders_pair(self, a: [Step], b: [Step], writer: Str) -> Bool {
-  if @is_own_item(a, writer) and @is_own_item(b, writer) and a[..a.size - 1] == b[..b.size - 1] {
-    @precedes(a, b)
-  }
-}
-
-// Whether each keyed list has all of its declared items in their declared order, if `earlier` has
-// the shared ones among them in that order.
-pub spec fn Table.orders_around_shared(
-  self,
-  earlier: Table,
-  writer: Str,
-  declaration: Declaration,
-) -> Bool {
-  every list: FieldPath {
-    if @shares_in_order(list, earlier, writer, declaration) { @orders_all_in(list, declaration) }
-  }
-}
-
-pub spec fn Table.shares_in_order(
-  self,
-  list: [Step],
-  earlier: Table,
-  writer: Str,
-  declaration: Declaration,
-) -> Bool {
-  every_pair(declaration.values.keys(), (a, b) => {
-    if are_items_of(list, a, b) and @has_other_owner(a, writer) and @has_other_owner(b, writer) {
-      earlier.precedes(a, b)
-    }
-  })
-}
-
-pub spec fn Table.orders_all_in(self, list: [Step], declaration: Declaration) -> Bool {
-  every_pair(declaration.values.keys(), (a, b) => not are_items_of(list, a, b) or @precedes(a, b))
-}
-
-pub spec fn are_items_of(list: [Step], a: [Step], b: [Step]) -> Bool {
-  a.last() is some(:item(_))
-    and a[..a.size - 1] == list
-    and b.last() is some(:item(_))
-    and b[..b.size - 1] == list
-}
-
-// Whether the items are in their declared order, as far as `writer` has a say in that.
-pub spec fn Table.has_order_of(self, writer: Str, declaration: Declaration) -> Bool {
-  @orders_own_items(writer, declaration) and @orders_around_shared(self, writer, declaration)
-}
-
-// Whether the fields that stayed are in their earlier order, followed by the new ones as declared,
-// apart from the items that `writer` alone owns.
-pub spec fn Table.keeps_order(self, earlier: Table, writer: Str, declaration: Declaration) -> Bool {
-  every_pair(
-    earlier.kept_then_new(writer, declaration),
-    (a, b) => @is_own_item(a, writer) or @is_own_item(b, writer) or @precedes(a, b),
-  )
+pub spec fn Table.has_own_items_as_declared(self, writer: Str, declaration: Declaration) -> Bool {
+  every_pair(declaration.values.keys(), (a, b) => @precedes_if_own(a, b, writer))
 }
 
 // Whether each declared keyed list that has no other owner has just the declared items, in order.
@@ -411,20 +357,119 @@ pub spec fn Table.has_unshared_lists_as_declared(
   }
 }
 
+// Whether each keyed list has all of its declared items in their declared order, if it has the
+// shared ones among them in that order.
+pub spec fn Table.has_lists_as_declared_if_shared_are(
+  self,
+  writer: Str,
+  declaration: Declaration,
+) -> Bool {
+  every list: FieldPath {
+    if @has_shared_items_as_declared(list, writer, declaration) {
+      @has_all_items_as_declared(list, declaration)
+    }
+  }
+}
+
+// Whether each has them in that order if `earlier` had the shared ones in it.
+pub spec fn Table.has_lists_as_declared_if_shared_were(
+  self,
+  earlier: Table,
+  writer: Str,
+  declaration: Declaration,
+) -> Bool {
+  every list: FieldPath {
+    if every_pair(declaration.values.keys(), (a, b) => {
+      if @are_shared_items_of(list, a, b, writer) { earlier.precedes(a, b) }
+    }) {
+      @has_all_items_as_declared(list, declaration)
+    }
+  }
+}
+
+// Whether the items are in their declared order, as far as `writer` has a say in that.
+pub spec fn Table.needs_no_reordering(self, writer: Str, declaration: Declaration) -> Bool {
+  @has_own_items_as_declared(writer, declaration)
+    and @has_lists_as_declared_if_shared_are(writer, declaration)
+}
+
+// Whether the fields that stayed are in their earlier order, followed by the new ones as declared,
+// apart from the items that `writer` alone owns.
+pub spec fn Table.keeps_order_except_own_items(
+  self,
+  earlier: Table,
+  writer: Str,
+  declaration: Declaration,
+) -> Bool {
+  every_pair(
+    earlier.kept_then_new(writer, declaration),
+    (a, b) => @is_own_item(a, writer) or @is_own_item(b, writer) or @precedes(a, b),
+  )
+}
+
+// Whether the fields that other writers still own are in their earlier order.
+pub spec fn Table.keeps_order_of_others_fields(self, earlier: Table, writer: Str) -> Bool {
+  every_pair(
+    earlier.fields.keys().filter(path => @has_other_owner(path, writer)),
+    (a, b) => @precedes(a, b),
+  )
+}
+
+// Those are built from these.
+
+pub spec fn Table.precedes(self, first: [Step], second: [Step]) -> Bool {
+  @fields.position(first) is some(a) and @fields.position(second) is some(b) and a < b
+}
+
+// Whether this is an item of a keyed list, and nobody but `writer` owns it.
+pub spec fn Table.is_own_item(self, path: [Step], writer: Str) -> Bool {
+  path.last() is some(:item(_)) and not @has_other_owner(path, writer)
+}
+
+pub spec fn Table.precedes_if_own(self, a: [Step], b: [Step], writer: Str) -> Bool {
+  if @is_own_item(a, writer) and @is_own_item(b, writer) and a[..a.size - 1] == b[..b.size - 1] {
+    @precedes(a, b)
+  }
+}
+
+pub spec fn Table.has_shared_items_as_declared(
+  self,
+  list: [Step],
+  writer: Str,
+  declaration: Declaration,
+) -> Bool {
+  every_pair(declaration.values.keys(), (a, b) => {
+    if @are_shared_items_of(list, a, b, writer) { @precedes(a, b) }
+  })
+}
+
+pub spec fn Table.has_all_items_as_declared(self, list: [Step], declaration: Declaration) -> Bool {
+  every_pair(declaration.values.keys(), (a, b) => not are_items_of(list, a, b) or @precedes(a, b))
+}
+
+pub spec fn Table.are_shared_items_of(
+  self,
+  list: [Step],
+  a: [Step],
+  b: [Step],
+  writer: Str,
+) -> Bool {
+  are_items_of(list, a, b) and @has_other_owner(a, writer) and @has_other_owner(b, writer)
+}
+
+pub spec fn are_items_of(list: [Step], a: [Step], b: [Step]) -> Bool {
+  a.last() is some(:item(_))
+    and a[..a.size - 1] == list
+    and b.last() is some(:item(_))
+    and b[..b.size - 1] == list
+}
+
 pub spec fn contents_of(list: [Step], paths: [FieldPath]) -> [FieldPath] {
   paths.filter(path => is_directly_in(list, path))
 }
 
 pub spec fn is_directly_in(list: [Step], path: [Step]) -> Bool {
   path.size == list.size + 1 and path[..list.size] == list
-}
-
-// Whether the fields that other writers still own are in their earlier order.
-pub spec fn Table.keeps_others_order(self, earlier: Table, writer: Str) -> Bool {
-  every_pair(
-    earlier.fields.keys().filter(path => @has_other_owner(path, writer)),
-    (a, b) => @precedes(a, b),
-  )
 }
 
 // Whether this holds of each element and each later one.

@@ -85,18 +85,22 @@ pub fn Table.submit(self, writer: Str, declaration: Declaration, force: Bool) ->
 
   // The items that the writer alone owns are in their declared order. So are all those that it
   // declares in a list, if the record had the shared ones in that order.
-  claim if succeeds { result.has_order_of(writer, declaration) }
-  claim if succeeds { result.orders_around_shared(self, writer, declaration) }
+  claim if succeeds { result.needs_no_reordering(writer, declaration) }
+  claim if succeeds {
+    result.has_lists_as_declared_if_shared_were(self, writer, declaration)
+  }
 
   // Apart from those, the fields that stay keep their order, and new ones follow as declared.
-  claim if succeeds { result.keeps_order(self, writer, declaration) }
+  claim if succeeds {
+    result.keeps_order_except_own_items(self, writer, declaration)
+  }
 
   // A declaration whose fields are in effect already is accepted, and changes at most their order.
   // If that's in effect too, it changes nothing.
   claim if @follows(writer, declaration) {
     succeeds
       and result.fields == @fields
-      and if @has_order_of(writer, declaration) { result.is_same_as(self) }
+      and if @needs_no_reordering(writer, declaration) { result.is_same_as(self) }
   }
 
   if not force {

@@ -318,7 +318,8 @@ proof fn ready_to_order(earlier: Table, merged: Table, writer: Str, declaration:
 
 proof fn same_order(table: Table, same: Table, writer: Str, declaration: Declaration) {
   require same.is_same_as(table)
-  claim same.has_order_of(writer, declaration) == table.has_order_of(writer, declaration)
+  claim same.needs_no_reordering(writer, declaration)
+    == table.needs_no_reordering(writer, declaration)
 
   prove every path: FieldPath {
     same.fields.position(path) == table.fields.position(path)
@@ -357,7 +358,8 @@ proof fn joint_items_are_shared(
   declaration: Declaration,
 ) {
   require table.has_items(items, earlier, writer, declaration)
-  claim has_joint_in_order(items, list) == table.shares_in_order(list, table, writer, declaration)
+  claim has_joint_in_order(items, list)
+    == table.has_shared_items_as_declared(list, writer, declaration)
 }
 
 proof fn items_are_settled(
@@ -368,17 +370,17 @@ proof fn items_are_settled(
   declaration: Declaration,
 ) {
   require table.has_items(items, earlier, writer, declaration)
-  claim if table.has_order_of(writer, declaration) and earlier.has_all_of(declaration) {
+  claim if table.needs_no_reordering(writer, declaration) and earlier.has_all_of(declaration) {
     are_settled(items)
   }
 
   pairs_of_filter(
     declaration.values.keys(),
     path => path.last() is some(:item(_)),
-    (a, b) => table.orders_pair(a, b, writer),
+    (a, b) => table.precedes_if_own(a, b, writer),
   )
   prove every item in items {
-    if table.has_order_of(writer, declaration) and has_joint_in_order(items, item.list) {
+    if table.needs_no_reordering(writer, declaration) and has_joint_in_order(items, item.list) {
       every_pair(
         items,
         (a, b) => a.list != item.list or b.list != item.list or a.position < b.position,
@@ -405,9 +407,12 @@ proof fn own_items_are_ordered(
 ) {
   require before.has_items(items, earlier, writer, declaration), ranks_rivals(ranks, items)
   require after.has_fields_of(before), after.is_ranked(before, ranks)
-  claim after.orders_own_items(writer, declaration)
+  claim after.has_own_items_as_declared(writer, declaration)
 
-  prove every_pair(item_paths(declaration.values.keys()), (a, b) => after.orders_pair(a, b, writer))
+  prove every_pair(
+    item_paths(declaration.values.keys()),
+    (a, b) => after.precedes_if_own(a, b, writer),
+  )
 }
 
 proof fn shared_items_were_in_order(
@@ -418,8 +423,8 @@ proof fn shared_items_were_in_order(
   declaration: Declaration,
 ) {
   require after.has_fields_of(before), after.moves_only_own_items(before, writer)
-  require after.shares_in_order(list, after, writer, declaration)
-  claim before.shares_in_order(list, before, writer, declaration)
+  require after.has_shared_items_as_declared(list, writer, declaration)
+  claim before.has_shared_items_as_declared(list, writer, declaration)
 
   prove every a: FieldPath {
     every b: FieldPath {
@@ -444,11 +449,11 @@ proof fn all_items_are_ordered(
   require before.has_items(items, earlier, writer, declaration), ranks_rivals(ranks, items)
   require after.has_fields_of(before), after.is_ranked(before, ranks)
   require after.moves_only_own_items(before, writer)
-  claim after.orders_around_shared(after, writer, declaration)
+  claim after.has_lists_as_declared_if_shared_are(writer, declaration)
 
   prove every list: FieldPath {
-    if after.shares_in_order(list, after, writer, declaration) {
-      after.orders_all_in(list, declaration)
+    if after.has_shared_items_as_declared(list, writer, declaration) {
+      after.has_all_items_as_declared(list, declaration)
     }
   } by {
     shared_items_were_in_order(before, after, list, writer, declaration)
@@ -484,7 +489,7 @@ proof fn only_own_items_move(
 // These follow from what `Table.submit` claims.
 
 pub proof fn unshared_lists_are_as_declared(table: Table, writer: Str, declaration: Declaration) {
-  require table.follows(writer, declaration), table.orders_own_items(writer, declaration)
+  require table.follows(writer, declaration), table.has_own_items_as_declared(writer, declaration)
   claim table.has_unshared_lists_as_declared(writer, declaration)
 
   prove every list, value in declaration.values {
@@ -500,7 +505,7 @@ proof fn list_is_as_declared(table: Table, list: FieldPath, writer: Str, declara
   spec items = contents_of(list, table.fields.keys())
   spec declared = contents_of(list, declaration.values.keys())
 
-  require table.follows(writer, declaration), table.orders_own_items(writer, declaration)
+  require table.follows(writer, declaration), table.has_own_items_as_declared(writer, declaration)
   require list.size > 0,
     table.value_at(list) == :keyed_list,
     not table.has_other_owner(list, writer)
@@ -531,9 +536,9 @@ pub proof fn others_keep_their_order(
   writer: Str,
   declaration: Declaration,
 ) {
-  require after.keeps_order(before, writer, declaration)
+  require after.keeps_order_except_own_items(before, writer, declaration)
   require after.takes_only_overwritten(before, writer, declaration)
-  claim after.keeps_others_order(before, writer)
+  claim after.keeps_order_of_others_fields(before, writer)
 
   prove every path in before.fields.keys() {
     if after.has_other_owner(path, writer) { before.is_kept(path, writer, declaration) }
@@ -562,9 +567,9 @@ proof fn shared_items_stay_in_order(
   writer: Str,
   declaration: Declaration,
 ) {
-  require after.keeps_others_order(before, writer),
-    after.orders_around_shared(after, writer, declaration)
-  claim after.orders_around_shared(before, writer, declaration)
+  require after.keeps_order_of_others_fields(before, writer),
+    after.has_lists_as_declared_if_shared_are(writer, declaration)
+  claim after.has_lists_as_declared_if_shared_were(before, writer, declaration)
 
   pairs_of_filter(
     before.fields.keys(),
