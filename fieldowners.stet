@@ -156,11 +156,7 @@ pub fn SharedRecord.submit(
   force: Bool = false,
   max_path_bytes: Size = default_max_path_bytes,
 ) -> SharedRecord fails Conflicts | UnnamedWriter | json.Error {
-  // Without force, no other writer loses a field or sees its value change.
-  claim if succeeds and not force { result.table.keeps_others_fields(@table, writer) }
-  claim if succeeds { identical(result.rules, @rules) }
-
-  // A submission needs a writer's name, and a declaration that can be read.
+  // Refusals (conflicts.stet). A submission needs a writer's name, and a readable declaration.
   claim (fails UnnamedWriter {}) == writer.is_empty()
   claim if not writer.is_empty() {
     (fails json.Error { .. }) == (read_declaration(declaration, @rules, max_path_bytes) fails)
@@ -193,42 +189,46 @@ pub fn SharedRecord.submit(
 
   claim if fails Conflicts(refusal) { is_ascending(refusal.fields.map(conflict => conflict.path)) }
 
-  // The writer gets what it declared, which is within the limit. Others lose only what that
-  // overwrites, and a field that's left out goes only with its last owner. The writer's own items
-  // are in their declared order, and other new fields go last. ownership.stet defines these.
+  // Fields and owners (ownership.stet and sets_and_wholes.stet). The rules stay as they are, and
+  // without force, no other writer loses a field or sees its value change.
+  claim if succeeds { identical(result.rules, @rules) }
+  claim if succeeds and not force { result.table.keeps_others_fields(@table, writer) }
+
   claim if succeeds {
     read_declaration(declaration, @rules, max_path_bytes) returns declared
+      // The writer gets what it declared, which is within the limit.
       and is_declared_by(declared, declaration, @rules)
       and declared.path_bytes() <= max_path_bytes
       and result.table.follows(writer, declared)
+      // Others lose only what that overwrites.
       and result.table.takes_only_overwritten(@table, writer, declared)
+      // A field that's left out goes only with its last owner.
       and result.table.drops_only_abandoned(@table, writer, declared)
-      and result.table.needs_no_reordering(writer, declared)
-      and result.table.keeps_order_except_own_items(@table, writer, declared)
-  }
-
-  // Another writer's entry stays in its set, unless another kind of value is forced around it. And
-  // an object that's owned whole is never a blend.
-  claim if succeeds and read_declaration(declaration, @rules, max_path_bytes) returns declared {
-    result.table.keeps_others_entries(@table, writer, declared, force)
+      // Another writer's entry stays in its set, unless another kind of value is forced around it.
+      and result.table.keeps_others_entries(@table, writer, declared, force)
+      // An object that's owned whole is never a blend.
       and result.table.blends_nothing_whole(@table, writer, declared, @rules)
   }
 
-  // A keyed list that only this writer declares is just as it declared it, and the items that other
-  // writers still own keep their order.
-  claim if succeeds and read_declaration(declaration, @rules, max_path_bytes) returns declared {
-    result.table.has_unshared_lists_as_declared(writer, declared)
+  // Order (ordering.stet, which says how these relate).
+  claim if succeeds {
+    read_declaration(declaration, @rules, max_path_bytes) returns declared
+      // The items that the writer alone owns are in their declared order.
+      and result.table.has_own_items_as_declared(writer, declared)
+      // So a keyed list that has no other writer is just as it was declared.
+      and result.table.has_unshared_lists_as_declared(writer, declared)
+      // If a list's shared items are declared in the record's order, all take the declared order.
+      and result.table.has_lists_as_declared_if_shared_were(@table, writer, declared)
+      // All else that stays keeps its order, and new members and entries go last.
+      and result.table.keeps_order_except_own_items(@table, writer, declared)
+      // So the items that other writers still own keep theirs.
       and result.table.keeps_order_of_others_fields(@table, writer)
+      // Nothing is left for the same declaration to move.
+      and result.table.needs_no_reordering(writer, declared)
   }
 
-  // Where the items that it shares are declared in the record's order, all the items that it
-  // declares in that list come out in its order.
-  claim if succeeds and read_declaration(declaration, @rules, max_path_bytes) returns declared {
-    result.table.has_lists_as_declared_if_shared_were(@table, writer, declared)
-  }
-
-  // A declaration whose fields are in effect already is accepted, and changes at most their order.
-  // If that's in effect too, it changes nothing.
+  // Repeating (proved.stet draws the law from this). A declaration whose fields are in effect is
+  // accepted, and changes at most their order. If that's in effect too, it changes nothing.
   claim if not writer.is_empty()
       and read_declaration(declaration, @rules, max_path_bytes) returns declared {
     if @table.follows(writer, declared) {
