@@ -1,24 +1,9 @@
 // Laws about more than one submission. This file is only here for its proofs.
 
-import ./declaration { Declaration }
 import ./fieldowners { KeyedList, Place, SharedRecord, listed_alike, only_one_listing }
-import ./ownership { Table }
 
-// Once a declaration is accepted, it's accepted again, with or without force, and changes nothing.
-pub proof fn twice_is_once(
-  table: Table,
-  writer: Text,
-  declaration: Declaration,
-  force: Bool,
-  force_again: Bool,
-) {
-  claim if table.submit(writer, declaration, force) returns once {
-    once.submit(writer, declaration, force_again) succeeds
-      and once.submit(writer, declaration, force_again).is_same_as(once)
-  }
-}
-
-// The same holds of the call that users make, down to the JSON and the ownership that they read.
+// Once a declaration is accepted, it's accepted again, with or without force, and changes nothing,
+// down to the JSON and the ownership that users read.
 pub fn resubmitting_changes_nothing(
   config: SharedRecord,
   writer: Str,
