@@ -8,7 +8,7 @@
 
 pub module
 
-part proofs/fieldowners
+part moving, proofs/fieldowners
 
 import json
 import ./declaration { Declaration }
@@ -17,9 +17,8 @@ import ./fields { FieldPath, path_spelling, spell_path }
 import ./json_text { is_declared_by }
 import ./keys
 import ./listing { is_ascending, list_owners, lists_owners }
-import ./moving { is_laid_out_as, with_owners_from }
 import ./ownership {
-  Blocked, Table, entries_stay, nothing_is_blended, others_are_undisturbed, others_keep_their_order,
+  Blocked, Field, Table, entries_stay, nothing_is_blended, others_keep_their_order,
   unshared_lists_are_as_declared,
 }
 import ./places
@@ -79,7 +78,13 @@ pub type MismatchProblem = restoring.Problem
 
 // A move's refusal, since under the new rules the writers' parts don't add up to the record. `path`
 // is a field that they disagree on, as those rules spell it.
-pub type PartsDiffer = moving.PartsDiffer
+pub data PartsDiffer { path: Text }
+
+PartsDiffer is Shown {
+  fn text(self) -> Text {
+    "under the new rules, the writers' parts differ from the record at {@path}"
+  }
+}
 
 // Each field has its whole path, so a long name counts again for each field inside it, and 1 MB of
 // JSON can have 25 GB of paths. This is enough for 320,000 fields with paths of 100 bytes.
@@ -315,66 +320,8 @@ pub fn SharedRecord.move_to(
 
   parts = @sum_of_parts(Rules { keyed_lists, sets, whole_objects }, max_path_bytes)
   reread = read_record(@record(), parts.ownership(), parts.rules)
-  table = with_owners_from(reread, parts.table)
+  table = lay_out_as(parts.table, reread)
   SharedRecord { rules: parts.rules, table }
-}
-
-// Submits each writer's part to an empty record that has these rules.
-fn SharedRecord.sum_of_parts(self, rules: Rules, max_path_bytes: Size) -> SharedRecord
-    fails Conflicts | json.Error {
-  claim if succeeds {
-    result.rules == rules and result.table.has_only_writers(@table.writers())
-  }
-
-  claim if succeeds {
-    every writer in @table.writers() {
-      read_declaration(@owned_by(writer), rules, max_path_bytes) returns part
-        and result.table.follows(writer, part)
-    }
-  }
-
-  var sum = SharedRecord { rules, table: Table.new() }
-  writers = @table.writers()
-  for at, writer in writers {
-    invariant identical(sum.rules, rules) and sum.table.has_only_writers(writers[..at])
-    invariant every done in 0..at {
-      read_declaration(@owned_by(writers[done]), rules, max_path_bytes) returns part
-        and sum.table.follows(writers[done], part)
-    }
-
-    sum = sum.with_part(writer, @owned_by(writer), max_path_bytes)
-  }
-
-  sum
-}
-
-fn SharedRecord.with_part(self, writer: Str, part: Str, max_path_bytes: Size) -> SharedRecord
-    fails Conflicts | json.Error {
-  claim if succeeds {
-    identical(result.rules, @rules) and result.table.keeps_others_parts(@table, writer)
-  }
-
-  claim if succeeds {
-    read_declaration(part, @rules, max_path_bytes) returns declared
-      and result.table.follows(writer, declared)
-  }
-
-  sum = @submit(writer, part, force: false, max_path_bytes) catch refusal {
-    match refusal {
-      Conflicts(conflicts) => fail conflicts
-      UnnamedWriter(_) => panic("a field's owner has no name")
-      json.Error(error) => {
-        // The error's path counts the items of the part, so it's no use without the writer's name.
-        fail json.Error { ..error, reason: "{error.reason}, in the part that {writer} owns" }
-      }
-    }
-  }
-
-  proof if read_declaration(part, @rules, max_path_bytes) returns declared {
-    others_are_undisturbed(@table, sum.table, writer, declared)
-  }
-
-  sum
 }
 
 // Returns the record as JSON. Members and entries are in the order that they were added, and keyed

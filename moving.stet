@@ -1,19 +1,68 @@
-// Matches a record that new rules have read with what its writers' parts add up to under them.
+// The steps of `move_to`. Under the new rules, the writers' parts give the owners, and the record
+// gives the order. The two have to agree on every field.
 
-import ./declaration { Declaration }
-import ./fields { FieldPath, path_spelling, spell_path }
-import ./ownership { Field, Table }
+part of fieldowners
 
-pub data PartsDiffer { path: Text }
-
-pub PartsDiffer is Shown {
-  fn text(self) -> Text {
-    "under the new rules, the writers' parts differ from the record at {@path}"
+// Submits each writer's part to an empty record that has these rules.
+fn SharedRecord.sum_of_parts(self, rules: Rules, max_path_bytes: Size) -> SharedRecord
+    fails Conflicts | json.Error {
+  claim if succeeds {
+    result.rules == rules and result.table.has_only_writers(@table.writers())
   }
+
+  claim if succeeds {
+    every writer in @table.writers() {
+      read_declaration(@owned_by(writer), rules, max_path_bytes) returns part
+        and result.table.follows(writer, part)
+    }
+  }
+
+  var sum = SharedRecord { rules, table: Table.new() }
+  writers = @table.writers()
+  for at, writer in writers {
+    invariant identical(sum.rules, rules) and sum.table.has_only_writers(writers[..at])
+    invariant every done in 0..at {
+      read_declaration(@owned_by(writers[done]), rules, max_path_bytes) returns part
+        and sum.table.follows(writers[done], part)
+    }
+
+    sum = sum.with_part(writer, @owned_by(writer), max_path_bytes)
+  }
+
+  sum
 }
 
-// Returns the record's fields, in its order, with the owners that they have in `parts`.
-pub fn with_owners_from(record: Declaration, parts: Table) -> Table fails PartsDiffer {
+fn SharedRecord.with_part(self, writer: Str, part: Str, max_path_bytes: Size) -> SharedRecord
+    fails Conflicts | json.Error {
+  claim if succeeds {
+    identical(result.rules, @rules) and keeps_others_parts(result.table, @table, writer)
+  }
+
+  claim if succeeds {
+    read_declaration(part, @rules, max_path_bytes) returns declared
+      and result.table.follows(writer, declared)
+  }
+
+  sum = @submit(writer, part, force: false, max_path_bytes) catch refusal {
+    match refusal {
+      Conflicts(conflicts) => fail conflicts
+      UnnamedWriter(_) => panic("a field's owner has no name")
+      json.Error(error) => {
+        // The error's path counts the items of the part, so it's no use without the writer's name.
+        fail json.Error { ..error, reason: "{error.reason}, in the part that {writer} owns" }
+      }
+    }
+  }
+
+  proof if read_declaration(part, @rules, max_path_bytes) returns declared {
+    others_are_undisturbed(@table, sum.table, writer, declared)
+  }
+
+  sum
+}
+
+// Returns the fields of `parts` in the record's order, provided that they add up to the record.
+fn lay_out_as(parts: Table, record: Declaration) -> Table fails PartsDiffer {
   claim succeeds == adds_up(parts, record)
   claim if succeeds { is_laid_out_as(result, record) }
   claim if succeeds {
@@ -52,11 +101,34 @@ pub fn with_owners_from(record: Declaration, parts: Table) -> Table fails PartsD
 // The claims are written in terms of these definitions.
 
 // Whether the table has just the record's fields, with their values.
-pub spec fn adds_up(table: Table, record: Declaration) -> Bool {
+spec fn adds_up(table: Table, record: Declaration) -> Bool {
   every path: FieldPath { table.value_at(path) == record.values.get(path) }
 }
 
 // Whether it also has them in the record's order.
-pub spec fn is_laid_out_as(table: Table, record: Declaration) -> Bool {
+spec fn is_laid_out_as(table: Table, record: Declaration) -> Bool {
   adds_up(table, record) and table.fields.keys() == record.values.keys()
+}
+
+// Whether nobody but `writer` has gained a field, and the others' declarations are still in effect.
+spec fn keeps_others_parts(table: Table, earlier: Table, writer: Str) -> Bool {
+  (every path, field in table.fields {
+    every owner in field.owners { owner == writer or earlier.owns(owner, path) }
+  })
+    and every other: Text {
+      every part: Declaration {
+        if other != writer and earlier.follows(other, part) { table.follows(other, part) }
+      }
+    }
+}
+
+proof fn others_are_undisturbed(
+  before: Table,
+  after: Table,
+  writer: Str,
+  declaration: Declaration,
+) {
+  require after.takes_only_overwritten(before, writer, declaration)
+  require after.keeps_others_fields(before, writer)
+  claim keeps_others_parts(after, before, writer)
 }

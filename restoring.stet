@@ -41,7 +41,7 @@ pub fn restore_table(record: Str, ownership: Ownership, rules: Rules) -> Table
   }
 
   declared = read_record(record, ownership, rules)
-  fields = with_owners(declared, ownership)
+  fields = pair_with_owners(declared, ownership)
   prove every source: Table {
     if fits(source, declared, ownership, rules) { is_sound(fields) }
   } by {
@@ -76,7 +76,8 @@ pub fn read_record(record: Str, ownership: Ownership, rules: Rules) -> Declarati
 }
 
 // Gives each of a record's fields its owners.
-fn with_owners(record: Declaration, ownership: Ownership) -> Map<FieldPath, Field> fails Mismatch {
+fn pair_with_owners(record: Declaration, ownership: Ownership) -> Map<FieldPath, Field>
+    fails Mismatch {
   claim if succeeds { is_pairing(result, record, ownership) }
   claim every table: Table {
     if is_pairing(table.fields, record, ownership) { succeeds }

@@ -62,26 +62,3 @@ proof fn overwriting_is_differing(
   require table.is_in_the_way(path, writer, declaration)
   claim table.has_conflict(writer, declaration)
 }
-
-// Whether nobody but `writer` has gained a field, and the others' declarations are still in effect.
-pub spec fn Table.keeps_others_parts(self, earlier: Table, writer: Str) -> Bool {
-  (every path, field in @fields {
-    every owner in field.owners { owner == writer or earlier.owns(owner, path) }
-  })
-    and every other: Text {
-      every part: Declaration {
-        if other != writer and earlier.follows(other, part) { @follows(other, part) }
-      }
-    }
-}
-
-pub proof fn others_are_undisturbed(
-  before: Table,
-  after: Table,
-  writer: Str,
-  declaration: Declaration,
-) {
-  require after.takes_only_overwritten(before, writer, declaration)
-  require after.keeps_others_fields(before, writer)
-  claim after.keeps_others_parts(before, writer)
-}
