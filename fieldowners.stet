@@ -22,7 +22,7 @@ import ./ownership {
   unshared_lists_are_as_declared,
 }
 import ./places
-import ./reading { read_declaration }
+import ./reading { read_declaration, read_with_margin }
 import ./restoring { fits, read_record, restore_table }
 import ./rules { Rules }
 import ./writing { record_json, write_record }
@@ -319,7 +319,7 @@ pub fn SharedRecord.move_to(
   claim if succeeds { result.table.has_only_writers(@table.writers()) }
 
   parts = @sum_of_parts(Rules { keyed_lists, sets, whole_objects }, max_path_bytes)
-  reread = read_record(@record(), parts.ownership(), parts.rules)
+  reread = @reread_for(parts)
   table = lay_out_as(parts.table, reread)
   SharedRecord { rules: parts.rules, table }
 }

@@ -61,6 +61,13 @@ fn SharedRecord.with_part(self, writer: Str, part: Str, max_path_bytes: Size) ->
   sum
 }
 
+// Reads the record under the rules of `parts`. If the move is to succeed, it has just their paths,
+// so those set the limit on how much is read.
+fn SharedRecord.reread_for(self, parts: SharedRecord) -> Declaration fails json.Error {
+  path_bytes = parts.table.fields.map((path, _) => spell_path(path).size).sum()
+  read_with_margin(@record(), parts.rules, path_bytes)
+}
+
 // Returns the fields of `parts` in the record's order, provided that they add up to the record.
 fn lay_out_as(parts: Table, record: Declaration) -> Table fails PartsDiffer {
   claim succeeds == adds_up(parts, record)

@@ -44,6 +44,16 @@ pub fn read_declaration(text: Str, rules: Rules, max_path_bytes: Size) -> Declar
   reader.declaration
 }
 
+// Reading some way past the paths that are expected lets a refusal say where the record differs.
+const margin_bytes = 32_000_000
+
+// Reads a record whose paths should add up to `expected_path_bytes`. It may hold many declarations,
+// so the limit on one of them doesn't apply.
+pub fn read_with_margin(record: Str, rules: Rules, expected_path_bytes: Int) -> Declaration
+    fails json.Error {
+  read_declaration(record, rules, expected_path_bytes + margin_bytes)
+}
+
 // `path` leads to the value that's being read.
 type Reader {
   rules: read Rules,

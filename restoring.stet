@@ -8,7 +8,7 @@ import ./fields { FieldPath, Step, path_spelling, spell_path }
 import ./keys { keyed_list_at, list_for }
 import ./listing { Ownership, is_owned_by, lists_owners }
 import ./ownership { Field, Table, Unsound, is_sound }
-import ./reading { read_declaration }
+import ./reading { read_with_margin }
 import ./rules { Rules }
 
 pub data Mismatch { path: Text, problem: Problem }
@@ -65,14 +65,10 @@ pub fn restore_table(record: Str, ownership: Ownership, rules: Rules) -> Table
   table
 }
 
-// A record that fits has just the paths that its ownership lists, however many those are. Reading
-// some way past that lets a Mismatch say what's wrong with one that doesn't fit.
-const max_unlisted_path_bytes = 32_000_000
-
+// A record that fits has just the paths that its ownership lists.
 pub fn read_record(record: Str, ownership: Ownership, rules: Rules) -> Declaration
     fails json.Error {
-  listed = ownership.map((path, _) => path.size).sum()
-  read_declaration(record, rules, listed + max_unlisted_path_bytes)
+  read_with_margin(record, rules, ownership.map((path, _) => path.size).sum())
 }
 
 // Gives each of a record's fields its owners.
