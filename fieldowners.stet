@@ -145,7 +145,7 @@ pub fn SharedRecord.restore(
 // The declaration is a JSON object with all of the fields that the writer cares about. The writer
 // lets go of any that it leaves out, and a field is removed when its last owner lets go.
 //
-// In each keyed list, the items that the writer alone owns trade places to take its declared order.
+// In each keyed list, the items that the writer alone owns trade positions to take its order.
 // If the items that it shares are declared in the record's order, any of its own that's on the
 // wrong side of one then moves just past it. Each new item then goes just ahead of the next one in
 // the declaration, or as near there as the order of the writer's own allows. If it's declared last,

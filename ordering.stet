@@ -1,17 +1,18 @@
-// Orders the keyed lists that a submission declares. Each field gets a rank, which follows from its
-// position unless it's an item that has to move, and then the table is sorted by rank.
+// Orders the keyed lists that a submission declares. A field's position is its index in the table,
+// and its target is the position that it should be at or next to. That's where it is already,
+// unless it's an item that has to move. The table is then sorted by target.
 
 part of ownership
 
 // A declared item. `list` is the path of its list, and `position` is where the table has the item.
 data Item { list: [Step], position: Size, standing: Standing }
 
-// An item that was in the record already is `joint` if another writer still owns it once the
+// An item that was in the record already is `shared` if another writer still owns it once the
 // declaration is accepted, and is otherwise the writer's `own`.
-type Standing = joint | own | new
+type Standing = shared | own | new
 
-// A field's place, which is a position in the table, and then its turn there. An item that has to
-// go next to another gets the same place, and they take turns in their declared order.
+// What a field is sorted by: its target, and then, for a declared item, its index in the declared
+// list. An item that has to go next to another gets the same target, and that index breaks the tie.
 type Rank = (Int, Int)
 
 // Returns this table, which `earlier` became by accepting the declaration, with the writer's items
@@ -28,7 +29,7 @@ fn Table.reordered(take self, earlier: Table, writer: Str, declaration: Declarat
 
   spec before = self
   items = @declared_items(earlier, writer, declaration)
-  proof items_are_valid(self, items, earlier, writer, declaration)
+  proof items_are_distinct_with_new_behind(self, items, earlier, writer, declaration)
   ranks = field_ranks(@fields.size, items)
   sorted = @sorted_by(ranks)
   proof own_items_are_ordered(before, sorted, ranks, items, earlier, writer, declaration)
@@ -69,9 +70,9 @@ fn Table.item_at(self, path: [Step], earlier: Table, writer: Str) -> Item {
   claim @describes(result, path, earlier, writer)
 
   position = @fields.position(path) else panic("a declared item is missing")
-  is_joint = @fields.value_at(position).owners.any(owner => owner != writer)
-  standing: Standing = if is_joint {
-    :joint
+  is_shared = @fields.value_at(position).owners.any(owner => owner != writer)
+  standing: Standing = if is_shared {
+    :shared
   } else if earlier.fields.has(path) {
     :own
   } else {
@@ -83,11 +84,12 @@ fn Table.item_at(self, path: [Step], earlier: Table, writer: Str) -> Item {
 
 // Returns the rank of the field at each position of a table.
 fn field_ranks(field_count: Size, items: [Item]) -> List<Rank> {
-  proved require are_valid(items), every item in items { item.position < field_count }
+  proved require are_distinct_with_new_behind(items),
+    every item in items { item.position < field_count }
   claim never panics
   claim result.size == field_count
-  claim ranks_rivals(result, items) and leaves_other_ranks(result, items)
-  claim if are_settled(items) {
+  claim are_ranked_as_declared(result, items) and leaves_other_ranks(result, items)
+  claim if are_all_lists_settled(items) {
     every position, rank in result { rank.0 == position }
   }
 
@@ -95,13 +97,13 @@ fn field_ranks(field_count: Size, items: [Item]) -> List<Rank> {
   lists = items.group_by(item => item.list)
   for id, list in lists {
     invariant ranks.size == field_count and leaves_other_ranks(ranks, items)
-    invariant if are_settled(items) {
+    invariant if are_all_lists_settled(items) {
       every position, rank in ranks { rank.0 == position }
     }
 
     invariant every j in 0..items.size {
       every i in 0..j {
-        if are_rivals(items, items[i], items[j]) and not _rest.has(items[i].list) {
+        if must_be_as_declared(items, items[i], items[j]) and not _rest.has(items[i].list) {
           goes_before(ranks, items[i].position, items[j].position)
         }
       }
@@ -117,175 +119,182 @@ fn field_ranks(field_count: Size, items: [Item]) -> List<Rank> {
 
 // Gives one list's items their ranks, among those of all the table's fields.
 fn rank_list(edit ranks: [Rank], items: [Item]) {
-  proved require are_valid(items), every item in items { item.position < ranks.size }
+  proved require are_distinct_with_new_behind(items),
+    every item in items { item.position < ranks.size }
   proved require every a in items {
     every b in items { a.list == b.list }
   }
 
   claim never panics
-  claim ranks_rivals(ranks, items)
+  claim are_ranked_as_declared(ranks, items)
   claim every item in items {
-    if item.standing == :joint or are_settled(items) { ranks[item.position].0 == item.position }
+    if item.standing == :shared or are_all_lists_settled(items) {
+      ranks[item.position].0 == item.position
+    }
   }
 
   claim every position, rank in ranks {
     rank == (old ranks)[position] or any item in items { item.position == position }
   }
 
-  places = item_places(items)
+  targets = item_targets(items)
   for at, item in items {
-    invariant every done in 0..at { ranks[items[done].position] == (places[done], done) }
+    invariant every done in 0..at { ranks[items[done].position] == (targets[done], done) }
 
-    ranks[item.position] = (places[at], at)
+    ranks[item.position] = (targets[at], at)
   }
 }
 
-// Returns the places of one list's items.
-fn item_places(items: [Item]) -> List<Int> {
-  proved require are_valid(items)
+// Returns the targets of one list's items, by the three steps that README.md gives.
+fn item_targets(items: [Item]) -> List<Int> {
+  proved require are_distinct_with_new_behind(items)
   claim never panics
   claim result.size == items.size
   claim every at, item in items {
-    if item.standing == :joint or is_settled_list(items) { result[at] == item.position }
+    if item.standing == :shared or is_settled_list(items) { result[at] == item.position }
   }
 
-  claim are_placed_from(result, items, 0)
-  claim if is_in_table_order(items, :joint) { all_rise_from(result, 0) }
+  claim unshared_targets_rise_from(result, items, 0)
+  claim if is_in_table_order(items, :shared) { all_targets_rise_from(result, 0) }
 
-  var places = traded_places(items)
-  if positions_of(:joint, items).is_sorted() { pass_joint_items(edit places, items) }
-  place_new_items(edit places, items)
-  places
+  var targets = traded_targets(items)
+  if positions_of(:shared, items).is_sorted() { pass_shared_items(edit targets, items) }
+  move_new_items_up(edit targets, items)
+  targets
 }
 
 fn positions_of(standing: Standing, items: [Item]) -> List<Size> {
   items.filter(item => item.standing == standing).map(item => item.position)
 }
 
-// Returns the items' places once the writer's own have traded theirs.
-fn traded_places(items: [Item]) -> List<Int> {
-  proved require are_valid(items)
+// Returns the items' targets once the writer's own have traded positions.
+fn traded_targets(items: [Item]) -> List<Int> {
+  proved require are_distinct_with_new_behind(items)
   claim never panics
-  claim result.size == items.size and own_places_rise(result, items)
+  claim result.size == items.size and own_targets_rise(result, items)
   claim every at, item in items {
     if item.standing != :own or is_in_table_order(items, :own) { result[at] == item.position }
   }
 
   positions = positions_of(:own, items).sorted()
-  var places = List<Int>(), taken = 0
+  var targets = List<Int>(), taken = 0
   proof positions_rise(items, positions)
   for at, item in items {
-    invariant places.size == at and taken == own_count(items, at)
+    invariant targets.size == at and taken == own_count(items, at)
     invariant every done in 0..at {
       if items[done].standing == :own {
         own_count(items, done) < taken
           and positions.get(own_count(items, done)) is some(position)
-          and places[done] == position
+          and targets[done] == position
       } else {
-        places[done] == items[done].position
+        targets[done] == items[done].position
       }
     }
 
     if item.standing == :own {
-      places.push(positions[taken])
+      targets.push(positions[taken])
       taken += 1
     } else {
-      places.push(item.position)
+      targets.push(item.position)
     }
   }
 
-  places
+  targets
 }
 
-// Moves each of the writer's own items that's on the wrong side of a joint one to just past it.
-fn pass_joint_items(edit places: [Int], items: [Item]) {
-  proved require are_valid(items), is_in_table_order(items, :joint), own_places_rise(places, items)
-  proved require every at, item in items { item.standing == :own or places[at] == item.position }
+// Moves each of the writer's own items that's on the wrong side of a shared one to just past it.
+fn pass_shared_items(edit targets: [Int], items: [Item]) {
+  proved require are_distinct_with_new_behind(items),
+    is_in_table_order(items, :shared),
+    own_targets_rise(targets, items)
+  proved require every at, item in items { item.standing == :own or targets[at] == item.position }
   claim never panics
-  claim moves_only(:own, places, old places, items) and old_places_rise(places, items)
-  claim if all_rise_from(old places, 0) { places == old places }
+  claim moves_only(:own, targets, old targets, items) and old_targets_rise(targets, items)
+  claim if all_targets_rise_from(old targets, 0) { targets == old targets }
 
-  // The first pass puts each behind the joint item that's declared before it.
+  // The first pass puts each behind the shared item that's declared before it.
   var floor = Int.min_value()
   for at, item in items {
-    invariant are_raised_until(at, floor, places, old places, items)
+    invariant are_raised_until(at, floor, targets, old targets, items)
 
-    if item.standing == :joint { floor = item.position }
-    if item.standing == :own { places[at] = max(places[at], floor) }
+    if item.standing == :shared { floor = item.position }
+    if item.standing == :own { targets[at] = max(targets[at], floor) }
   }
 
   // The second puts each ahead of the one that's declared after it.
-  spec raised = places
+  spec raised = targets
   var ceiling = Int.max_value()
   for at, item in reverse items {
-    invariant are_lowered_from(at, ceiling, places, raised, items)
+    invariant are_lowered_from(at, ceiling, targets, raised, items)
 
-    if item.standing == :joint { ceiling = item.position }
-    if item.standing == :own { places[at] = min(places[at], ceiling) }
+    if item.standing == :shared { ceiling = item.position }
+    if item.standing == :own { targets[at] = min(targets[at], ceiling) }
   }
 }
 
 // Moves each new item up from the end, to just ahead of the next one that's declared, or as near as
 // it can while the writer's items stay in order. If they didn't, submitting again would move them.
-fn place_new_items(edit places: [Int], items: [Item]) {
-  proved require own_places_rise(places, items)
+fn move_new_items_up(edit targets: [Int], items: [Item]) {
+  proved require own_targets_rise(targets, items)
   claim never panics
-  claim moves_only(:new, places, old places, items) and are_placed_from(places, items, 0)
-  claim if old_places_rise(old places, items) { all_rise_from(places, 0) }
+  claim moves_only(:new, targets, old targets, items)
+    and unshared_targets_rise_from(targets, items, 0)
+  claim if old_targets_rise(old targets, items) { all_targets_rise_from(targets, 0) }
 
-  floors = floors_of(places, items)
+  floors = floors_of(targets, items)
   var next = Int.max_value(), ceiling = Int.max_value()
   for at, item in reverse items {
     // The later items are in order, and there's room below the ceiling for the earlier ones.
-    invariant moves_only(:new, places, old places, items) and are_placed_from(places, items, at)
+    invariant moves_only(:new, targets, old targets, items)
+      and unshared_targets_rise_from(targets, items, at)
     invariant every later in at..items.size {
-      items[later].standing == :joint or ceiling <= places[later]
+      items[later].standing == :shared or ceiling <= targets[later]
     }
 
     invariant every earlier in 0..at {
       floors[earlier] <= ceiling
-        and if items[earlier].standing == :own { places[earlier] <= ceiling }
+        and if items[earlier].standing == :own { targets[earlier] <= ceiling }
     }
 
     // If the old items are all in order, nothing keeps a new one from the next.
-    invariant if old_places_rise(old places, items) {
-      all_rise_from(places, at)
+    invariant if old_targets_rise(old targets, items) {
+      all_targets_rise_from(targets, at)
         and next <= ceiling
-        and (every later in at..items.size { next <= places[later] })
+        and (every later in at..items.size { next <= targets[later] })
         and every earlier in 0..at {
-          floors[earlier] <= next and (items[earlier].standing == :new or places[earlier] <= next)
+          floors[earlier] <= next and (items[earlier].standing == :new or targets[earlier] <= next)
         }
     }
 
     if item.standing == :new {
-      places[at] = min(places[at], next).clamp(floors[at], ceiling)
+      targets[at] = min(targets[at], next).clamp(floors[at], ceiling)
     }
 
-    next = places[at]
-    if item.standing != :joint { ceiling = next }
+    next = targets[at]
+    if item.standing != :shared { ceiling = next }
   }
 }
 
-// Returns, for each item, the place of the last of the writer's own that's declared before it.
-fn floors_of(places: [Int], items: [Item]) -> List<Int> {
-  proved require own_places_rise(places, items)
+// Returns, for each item, the target of the last of the writer's own that's declared before it.
+fn floors_of(targets: [Int], items: [Item]) -> List<Int> {
+  proved require own_targets_rise(targets, items)
   claim never panics
-  claim result.size == items.size and are_floors(result, places, items)
-  claim if old_places_rise(places, items) {
-    every at, item in items { item.standing == :new or result[at] <= places[at] }
+  claim result.size == items.size and are_floors(result, targets, items)
+  claim if old_targets_rise(targets, items) {
+    every at, item in items { item.standing == :new or result[at] <= targets[at] }
   }
 
   var floors = List<Int>(), floor = Int.min_value()
   for at, item in items {
     invariant every later in at..items.size {
       if items[later].standing == :own
-          or (items[later].standing == :joint and old_places_rise(places, items)) {
-        floor <= places[later]
+          or (items[later].standing == :shared and old_targets_rise(targets, items)) {
+        floor <= targets[later]
       }
     }
 
     floors.push(floor)
-    if item.standing == :own { floor = places[at] }
+    if item.standing == :own { floor = targets[at] }
   }
 
   floors

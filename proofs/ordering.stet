@@ -2,7 +2,7 @@
 
 part of ownership
 
-// These are about the places of one list's items.
+// These are about the targets of one list's items.
 
 spec fn is_in_table_order(items: [Item], standing: Standing) -> Bool {
   every j in 0..items.size {
@@ -15,48 +15,50 @@ spec fn is_in_table_order(items: [Item], standing: Standing) -> Bool {
 }
 
 // Whether each item has its own position, and a new one's is behind all that are declared earlier.
-spec fn are_valid(items: [Item]) -> Bool {
+spec fn are_distinct_with_new_behind(items: [Item]) -> Bool {
   items.all_distinct(item => item.position)
     and every_pair(items, (a, b) => b.standing != :new or a.position < b.position)
 }
 
-// Whether nothing has to move.
+// Whether none of one list's items has to move.
 spec fn is_settled_list(items: [Item]) -> Bool {
   (every item in items { item.standing != :new })
     and is_in_table_order(items, :own)
-    and if is_in_table_order(items, :joint) { every_pair(items, (a, b) => a.position < b.position) }
+    and if is_in_table_order(items, :shared) {
+      every_pair(items, (a, b) => a.position < b.position)
+    }
 }
 
-// Places that rise may be equal, since those items then take turns in their declared order.
-spec fn own_places_rise(places: [Int], items: [Item]) -> Bool {
-  places.size == items.size and every j in 0..items.size {
+// Targets that rise may be equal, since the declared order breaks a tie.
+spec fn own_targets_rise(targets: [Int], items: [Item]) -> Bool {
+  targets.size == items.size and every j in 0..items.size {
     every i in 0..j {
-      if items[i].standing == :own and items[j].standing == :own { places[i] <= places[j] }
+      if items[i].standing == :own and items[j].standing == :own { targets[i] <= targets[j] }
     }
   }
 }
 
-spec fn all_rise_from(places: [Int], start: Int) -> Bool {
-  every j in 0..places.size {
-    every i in 0..j { i < start or places[i] <= places[j] }
+spec fn all_targets_rise_from(targets: [Int], start: Int) -> Bool {
+  every j in 0..targets.size {
+    every i in 0..j { i < start or targets[i] <= targets[j] }
   }
 }
 
-// Whether the old items have rising places, and each new one is behind the earlier joint ones.
-spec fn old_places_rise(places: [Int], items: [Item]) -> Bool {
-  places.size == items.size and every j in 0..items.size {
+// Whether the old items have rising targets, and each new one is behind the earlier shared ones.
+spec fn old_targets_rise(targets: [Int], items: [Item]) -> Bool {
+  targets.size == items.size and every j in 0..items.size {
     every i in 0..j {
-      if items[i].standing == :joint or (items[i].standing == :own and items[j].standing != :new) {
-        places[i] <= places[j]
+      if items[i].standing == :shared or (items[i].standing == :own and items[j].standing != :new) {
+        targets[i] <= targets[j]
       }
     }
   }
 }
 
-spec fn moves_only(standing: Standing, places: [Int], before: [Int], items: [Item]) -> Bool {
-  places.size == items.size
+spec fn moves_only(standing: Standing, targets: [Int], before: [Int], items: [Item]) -> Bool {
+  targets.size == items.size
     and before.size == items.size
-    and every at, item in items { item.standing == standing or places[at] == before[at] }
+    and every at, item in items { item.standing == standing or targets[at] == before[at] }
 }
 
 // Whether the writer's own items before `end` are behind the earlier old ones, and none was moved
@@ -64,25 +66,25 @@ spec fn moves_only(standing: Standing, places: [Int], before: [Int], items: [Ite
 spec fn are_raised_until(
   end: Int,
   floor: Int,
-  places: [Int],
+  targets: [Int],
   before: [Int],
   items: [Item],
 ) -> Bool {
   0 <= end <= items.size
-    and moves_only(:own, places, before, items)
+    and moves_only(:own, targets, before, items)
     and (every later in end..items.size {
-      places[later] == before[later]
-        and if items[later].standing == :joint or all_rise_from(before, 0) {
-          floor <= places[later]
+      targets[later] == before[later]
+        and if items[later].standing == :shared or all_targets_rise_from(before, 0) {
+          floor <= targets[later]
         }
     })
     and (every done in 0..end {
-      (if items[done].standing == :joint { places[done] <= floor })
-        and before[done] <= places[done] <= max(before[done], floor)
+      (if items[done].standing == :shared { targets[done] <= floor })
+        and before[done] <= targets[done] <= max(before[done], floor)
     })
     and every j in 0..end {
       every i in 0..j {
-        if items[i].standing != :new and items[j].standing == :own { places[i] <= places[j] }
+        if items[i].standing != :new and items[j].standing == :own { targets[i] <= targets[j] }
       }
     }
 }
@@ -92,48 +94,48 @@ spec fn are_raised_until(
 spec fn are_lowered_from(
   start: Int,
   ceiling: Int,
-  places: [Int],
+  targets: [Int],
   before: [Int],
   items: [Item],
 ) -> Bool {
   0 <= start <= items.size
-    and moves_only(:own, places, before, items)
+    and moves_only(:own, targets, before, items)
     and (every earlier in 0..start {
-      places[earlier] == before[earlier]
-        and if items[earlier].standing == :joint or all_rise_from(before, 0) {
-          places[earlier] <= ceiling
+      targets[earlier] == before[earlier]
+        and if items[earlier].standing == :shared or all_targets_rise_from(before, 0) {
+          targets[earlier] <= ceiling
         }
     })
     and (every done in start..items.size {
-      (if items[done].standing == :joint { ceiling <= places[done] })
-        and min(before[done], ceiling) <= places[done] <= before[done]
+      (if items[done].standing == :shared { ceiling <= targets[done] })
+        and min(before[done], ceiling) <= targets[done] <= before[done]
     })
     and every j in start..items.size {
       every i in 0..j {
         if items[j].standing != :new
-            and (items[i].standing == :joint or (items[i].standing == :own and i >= start)) {
-          places[i] <= places[j]
+            and (items[i].standing == :shared or (items[i].standing == :own and i >= start)) {
+          targets[i] <= targets[j]
         }
       }
     }
 }
 
-// Whether the writer's own and new items from `start` on have rising places.
-spec fn are_placed_from(places: [Int], items: [Item], start: Int) -> Bool {
-  places.size == items.size and every j in 0..items.size {
+// Whether the writer's own and new items from `start` on have rising targets.
+spec fn unshared_targets_rise_from(targets: [Int], items: [Item], start: Int) -> Bool {
+  targets.size == items.size and every j in 0..items.size {
     every i in 0..j {
-      if i >= start and items[i].standing != :joint and items[j].standing != :joint {
-        places[i] <= places[j]
+      if i >= start and items[i].standing != :shared and items[j].standing != :shared {
+        targets[i] <= targets[j]
       }
     }
   }
 }
 
 // Whether the floors never fall, and each of the writer's own items is between its and the next.
-spec fn are_floors(floors: [Int], places: [Int], items: [Item]) -> Bool {
-  floors.size <= items.size and places.size == items.size and every j in 0..floors.size {
-    (if items[j].standing == :own { floors[j] <= places[j] }) and every i in 0..j {
-      floors[i] <= floors[j] and if items[i].standing == :own { places[i] <= floors[j] }
+spec fn are_floors(floors: [Int], targets: [Int], items: [Item]) -> Bool {
+  floors.size <= items.size and targets.size == items.size and every j in 0..floors.size {
+    (if items[j].standing == :own { floors[j] <= targets[j] }) and every i in 0..j {
+      floors[i] <= floors[j] and if items[i].standing == :own { targets[i] <= floors[j] }
     }
   }
 }
@@ -145,7 +147,8 @@ spec fn own_count(items: [Item], end: Int) -> Int {
 proof fn positions_rise(items: [Item], positions: [Size]) {
   spec own = items.filter(item => item.standing == :own)
 
-  require are_valid(items), is_permutation(positions, own.map(item => item.position))
+  require are_distinct_with_new_behind(items),
+    is_permutation(positions, own.map(item => item.position))
   require positions.sorted((a, b) => a < b)
 
   claim positions.strictly_sorted((a, b) => a < b)
@@ -167,18 +170,18 @@ proof fn positions_rise(items: [Item], positions: [Size]) {
 
 // These are about the ranks of all a table's fields.
 
-spec fn has_joint_in_order(items: [Item], list: [Step]) -> Bool {
+spec fn has_shared_in_order(items: [Item], list: [Step]) -> Bool {
   every_pair(items, (a, b) => {
-    if a.list == list and b.list == list and a.standing == :joint and b.standing == :joint {
+    if a.list == list and b.list == list and a.standing == :shared and b.standing == :shared {
       a.position < b.position
     }
   })
 }
 
 // Whether these two of the items have to be in their declared order.
-spec fn are_rivals(items: [Item], a: Item, b: Item) -> Bool {
+spec fn must_be_as_declared(items: [Item], a: Item, b: Item) -> Bool {
   a.list == b.list
-    and ((a.standing != :joint and b.standing != :joint) or has_joint_in_order(items, a.list))
+    and ((a.standing != :shared and b.standing != :shared) or has_shared_in_order(items, a.list))
 }
 
 // Whether sorting puts the field at position `a` before the one at `b`.
@@ -186,10 +189,11 @@ spec fn goes_before(ranks: [Rank], a: Int, b: Int) -> Bool {
   0 <= a < ranks.size and 0 <= b < ranks.size and ranks[a] < ranks[b]
 }
 
-spec fn ranks_rivals(ranks: [Rank], items: [Item]) -> Bool {
+// Whether sorting gives their declared order to each two items that have to be in it.
+spec fn are_ranked_as_declared(ranks: [Rank], items: [Item]) -> Bool {
   every j in 0..items.size {
     every i in 0..j {
-      if are_rivals(items, items[i], items[j]) {
+      if must_be_as_declared(items, items[i], items[j]) {
         goes_before(ranks, items[i].position, items[j].position)
       }
     }
@@ -199,24 +203,24 @@ spec fn ranks_rivals(ranks: [Rank], items: [Item]) -> Bool {
 spec fn leaves_other_ranks(ranks: [Rank], items: [Item]) -> Bool {
   every position, rank in ranks {
     rank.0 == position
-      or any item in items { item.position == position and item.standing != :joint }
+      or any item in items { item.position == position and item.standing != :shared }
   }
 }
 
-// Whether nothing has to move.
-spec fn are_settled(items: [Item]) -> Bool {
+// The same as `is_settled_list`, for the items of any number of lists together.
+spec fn are_all_lists_settled(items: [Item]) -> Bool {
   every j in 0..items.size {
     items[j].standing != :new and every i in 0..j {
-      if are_rivals(items, items[i], items[j]) { items[i].position < items[j].position }
+      if must_be_as_declared(items, items[i], items[j]) { items[i].position < items[j].position }
     }
   }
 }
 
 proof fn one_list_of(items: [Item], id: [Step], list: [Item]) {
-  require are_valid(items), list == items.filter(item => item.list == id)
-  claim are_valid(list)
-  claim has_joint_in_order(list, id) == has_joint_in_order(items, id)
-  claim if are_settled(items) { are_settled(list) }
+  require are_distinct_with_new_behind(items), list == items.filter(item => item.list == id)
+  claim are_distinct_with_new_behind(list)
+  claim has_shared_in_order(list, id) == has_shared_in_order(items, id)
+  claim if are_all_lists_settled(items) { are_all_lists_settled(list) }
   claim every item in list { item.list == id and items.has(item) }
   claim every j in 0..items.size {
     every i in 0..j {
@@ -239,8 +243,8 @@ spec fn Table.describes(self, item: Item, path: [Step], earlier: Table, writer: 
   path.size > 0
     and path[..path.size - 1] == item.list
     and @fields.position(path) == item.position
-    and (item.standing == :joint) == @has_other_owner(path, writer)
-    and (item.standing == :joint or (item.standing == :own) == earlier.fields.has(path))
+    and (item.standing == :shared) == @has_other_owner(path, writer)
+    and (item.standing == :shared or (item.standing == :own) == earlier.fields.has(path))
 }
 
 spec fn Table.describes_all(
@@ -331,7 +335,7 @@ proof fn keys_are_in_order(table: Table) {
   claim every_pair(table.fields.keys(), (a, b) => table.precedes(a, b))
 }
 
-proof fn items_are_valid(
+proof fn items_are_distinct_with_new_behind(
   table: Table,
   items: [Item],
   earlier: Table,
@@ -340,7 +344,8 @@ proof fn items_are_valid(
 ) {
   require table.has_items(items, earlier, writer, declaration),
     table.is_ready_to_order(earlier, declaration)
-  claim are_valid(items) and every item in items { item.position < table.fields.size }
+  claim are_distinct_with_new_behind(items)
+    and every item in items { item.position < table.fields.size }
 
   pairs_of_filter(
     declaration.values.keys(),
@@ -349,7 +354,7 @@ proof fn items_are_valid(
   )
 }
 
-proof fn joint_items_are_shared(
+proof fn shared_order_agrees_with_table(
   table: Table,
   items: [Item],
   list: [Step],
@@ -358,7 +363,7 @@ proof fn joint_items_are_shared(
   declaration: Declaration,
 ) {
   require table.has_items(items, earlier, writer, declaration)
-  claim has_joint_in_order(items, list)
+  claim has_shared_in_order(items, list)
     == table.has_shared_items_as_declared(list, writer, declaration)
 }
 
@@ -371,7 +376,7 @@ proof fn items_are_settled(
 ) {
   require table.has_items(items, earlier, writer, declaration)
   claim if table.needs_no_reordering(writer, declaration) and earlier.has_all_of(declaration) {
-    are_settled(items)
+    are_all_lists_settled(items)
   }
 
   pairs_of_filter(
@@ -380,14 +385,14 @@ proof fn items_are_settled(
     (a, b) => table.precedes_if_own(a, b, writer),
   )
   prove every item in items {
-    if table.needs_no_reordering(writer, declaration) and has_joint_in_order(items, item.list) {
+    if table.needs_no_reordering(writer, declaration) and has_shared_in_order(items, item.list) {
       every_pair(
         items,
         (a, b) => a.list != item.list or b.list != item.list or a.position < b.position,
       )
     }
   } by {
-    joint_items_are_shared(table, items, item.list, earlier, writer, declaration)
+    shared_order_agrees_with_table(table, items, item.list, earlier, writer, declaration)
     pairs_of_filter(
       declaration.values.keys(),
       path => path.last() is some(:item(_)),
@@ -405,7 +410,8 @@ proof fn own_items_are_ordered(
   writer: Str,
   declaration: Declaration,
 ) {
-  require before.has_items(items, earlier, writer, declaration), ranks_rivals(ranks, items)
+  require before.has_items(items, earlier, writer, declaration),
+    are_ranked_as_declared(ranks, items)
   require after.has_fields_of(before), after.is_ranked(before, ranks)
   claim after.has_own_items_as_declared(writer, declaration)
 
@@ -446,7 +452,8 @@ proof fn all_items_are_ordered(
   writer: Str,
   declaration: Declaration,
 ) {
-  require before.has_items(items, earlier, writer, declaration), ranks_rivals(ranks, items)
+  require before.has_items(items, earlier, writer, declaration),
+    are_ranked_as_declared(ranks, items)
   require after.has_fields_of(before), after.is_ranked(before, ranks)
   require after.moves_only_own_items(before, writer)
   claim after.has_lists_as_declared_if_shared_are(writer, declaration)
@@ -457,7 +464,7 @@ proof fn all_items_are_ordered(
     }
   } by {
     shared_items_were_in_order(before, after, list, writer, declaration)
-    joint_items_are_shared(before, items, list, earlier, writer, declaration)
+    shared_order_agrees_with_table(before, items, list, earlier, writer, declaration)
     prove every_pair(
       item_paths(declaration.values.keys()),
       (a, b) => not are_items_of(list, a, b) or after.precedes(a, b),
