@@ -2,7 +2,7 @@ import fieldowners { KeyDefault, KeyedList, Mismatch, Place, SharedRecord }
 import json
 import sim
 import tasks
-import ./helpers { owners, rows }
+import ./helpers { Rules, owners, rows }
 
 const ports: List<KeyedList> = [
   KeyedList { at: ["ports"], key: ["port", "protocol"], defaults: [("protocol", :text("TCP"))] },
@@ -123,7 +123,7 @@ test "a default counts toward the limit on paths" {
 test "an item at the greatest depth can be restored with its default" {
   lists = [KeyedList { at: List.filled(98, Text("a")), key: ["k"], defaults: [("k", :bool(true))] }]
   config = SharedRecord.new(lists).submit("ann", `{"a":`.repeat(98) + `[{}]` + "}".repeat(98))
-  expect SharedRecord.restore(config.record(), config.ownership(), lists).ownership().size == 100
+  expect Rules { keyed_lists: lists }.restored(config).ownership().size == 100
 }
 
 test "a default outside the key, or a number that isn't one, is the caller's bug" {

@@ -2,14 +2,15 @@
 
 import fieldowners { Conflicts, KeyedList, PartsDiffer, Place, SharedRecord }
 import json
+import ./helpers { Rules }
 
 // What `ports` is keyed by, if anything. A protocol in the key defaults to TCP.
 type PortKey = unkeyed | port | protocol | both
 
-data Rules { port_key: PortKey, has_sets: Bool, has_whole_ports: Bool, has_whole_selector: Bool }
+data Mix { port_key: PortKey, has_sets: Bool, has_whole_ports: Bool, has_whole_selector: Bool }
 
-fn each_rules() -> Rules {
-  Rules {
+fn each_mix() -> Mix {
+  Mix {
     port_key: each(PortKey.all),
     has_sets: each(false, true),
     has_whole_ports: each(false, true),
@@ -17,7 +18,7 @@ fn each_rules() -> Rules {
   }
 }
 
-fn Rules.keyed_lists(self) -> List<KeyedList> {
+fn Mix.keyed_lists(self) -> List<KeyedList> {
   key: List<Text> = match @port_key {
     :unkeyed => return []
     :port => return [KeyedList { at: ["ports"], key: ["port"] }]
@@ -28,33 +29,19 @@ fn Rules.keyed_lists(self) -> List<KeyedList> {
   [KeyedList { at: ["ports"], key, defaults: [("protocol", :text("TCP"))] }]
 }
 
-fn Rules.sets(self) -> List<Place> {
+fn Mix.sets(self) -> List<Place> {
   if @has_sets { [["tags"], ["ports", "tags"]] } else { [] }
 }
 
-fn Rules.whole_objects(self) -> List<Place> {
+fn Mix.whole_objects(self) -> List<Place> {
   var places = List<Place>()
   if @has_whole_ports { places.push(["ports"]) }
   if @has_whole_selector { places.push(["selector"]) }
   places
 }
 
-fn Rules.empty_record(self) -> SharedRecord {
-  SharedRecord.new(@keyed_lists(), @sets(), @whole_objects())
-}
-
-fn Rules.moved(self, before: SharedRecord) -> SharedRecord {
-  before.move_to(@keyed_lists(), @sets(), @whole_objects())
-}
-
-fn Rules.restored(self, config: SharedRecord) -> SharedRecord {
-  SharedRecord.restore(
-    config.record(),
-    config.ownership(),
-    @keyed_lists(),
-    @sets(),
-    @whole_objects(),
-  )
+fn Mix.rules(self) -> Rules {
+  Rules { keyed_lists: @keyed_lists(), sets: @sets(), whole_objects: @whole_objects() }
 }
 
 // Each writer declares some of the same two ports, so that their parts often overlap.
@@ -97,8 +84,8 @@ fn Part.json(self) -> Text {
 }
 
 // Two ports may get the same key, so a part may be invalid. It's then left out.
-fn Rules.record_of(self, parts: Parts) -> SharedRecord {
-  var config = @empty_record()
+fn Mix.record_of(self, parts: Parts) -> SharedRecord {
+  var config = @rules().empty_record()
   for at, writer in Writer.all {
     config = config.submit(writer.name, parts[at].json(), force: true) catch json.Error(_) {
       expect @port_key == :protocol
@@ -115,22 +102,22 @@ fn essence(config: SharedRecord) -> Text {
 }
 
 test "a move is refused, or leaves the same items, entries and values in the same order" (
-  old_rules: Rules,
+  old_mix: Mix,
   parts: Parts,
 ) {
-  before = old_rules.record_of(parts)
-  after = each_rules().moved(before) catch _ { return }
+  before = old_mix.record_of(parts)
+  after = each_mix().rules().moved(before) catch _ { return }
   expect essence(after) == essence(before)
 }
 
-test "a move to the same rules changes nothing" (rules: Rules, parts: Parts) {
-  before = rules.record_of(parts)
-  after = rules.moved(before)
+test "a move to the same rules changes nothing" (mix: Mix, parts: Parts) {
+  before = mix.record_of(parts)
+  after = mix.rules().moved(before)
   expect after.record() == before.record() and after.ownership() == before.ownership()
 }
 
-fn Rules.sum_of_parts(self, before: SharedRecord) -> SharedRecord {
-  var sum = @empty_record()
+fn sum_of_parts(before: SharedRecord, rules: Rules) -> SharedRecord {
+  var sum = rules.empty_record()
   for writer in Writer.all { sum = sum.submit(writer.name, before.owned_by(writer.name)) }
   sum
 }
@@ -147,13 +134,13 @@ fn differences(a: SharedRecord, b: SharedRecord) -> List<Text> {
 }
 
 test "a move gives the record as the new rules read it, just when its parts add up to that" (
-  old_rules: Rules,
+  old_mix: Mix,
   parts: Parts,
 ) {
-  before = old_rules.record_of(parts)
-  rules = each_rules()
+  before = old_mix.record_of(parts)
+  rules = each_mix().rules()
   (sum, reread) = {
-    (rules.sum_of_parts(before), rules.empty_record().submit("reader", before.record()))
+    (sum_of_parts(before, rules), rules.empty_record().submit("reader", before.record()))
   } catch _ {
     expect rules.moved(before) fails
     return

@@ -1,5 +1,25 @@
-import fieldowners { Conflicts, SharedRecord }
+import fieldowners { Conflicts, KeyedList, Place, SharedRecord }
 import json
+
+// The rules of a record, for a test that gives them to more than one call.
+pub data Rules {
+  keyed_lists: List<KeyedList> = [],
+  sets: List<Place> = [],
+  whole_objects: List<Place> = [],
+}
+
+pub fn Rules.empty_record(self) -> SharedRecord {
+  SharedRecord.new(@keyed_lists, @sets, @whole_objects)
+}
+
+// Saves a record and its ownership, and restores them under these rules.
+pub fn Rules.restored(self, config: SharedRecord) -> SharedRecord {
+  SharedRecord.restore(config.record(), config.ownership(), @keyed_lists, @sets, @whole_objects)
+}
+
+pub fn Rules.moved(self, before: SharedRecord) -> SharedRecord {
+  before.move_to(@keyed_lists, @sets, @whole_objects)
+}
 
 // Lists a field's owners, as in "ann bot".
 pub fn owners(config: SharedRecord, path: Str) -> Text {

@@ -3,7 +3,7 @@
 
 import fieldowners { KeyedList, SharedRecord }
 import json
-import ./helpers { complaint }
+import ./helpers { Rules, complaint }
 
 fn keyed_lists() -> List<KeyedList> { [KeyedList { at: ["pods"], key: ["id"] }] }
 
@@ -55,7 +55,7 @@ test "by default the limit is 32 MB, and a refusal names it" {
 
 test "a record that was saved is restored, however far past the default limit" {
   config = SharedRecord.new().submit("ann", inside_long_name(40), max_path_bytes: 50_000_000)
-  expect SharedRecord.restore(config.record(), config.ownership()).record() == inside_long_name(40)
+  expect Rules {}.restored(config).record() == inside_long_name(40)
 }
 
 test "a record that's past the default limit is moved only with a higher one" {

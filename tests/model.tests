@@ -3,7 +3,7 @@
 
 import fieldowners { Conflicts, KeyDefault, KeyedList, Place, SharedRecord }
 import json
-import ./helpers { plain_order }
+import ./helpers { Rules, plain_order }
 
 // `label` is the node's part of its path, such as .a, [id=1] or [=1]. `kind` is "object", "list",
 // or the JSON of a value that's owned whole. `written` is what its writer submits, if that differs.
@@ -208,18 +208,8 @@ fn Setup.whole_objects(self) -> List<Place> {
   if @whole_level is some(level) { [List.filled(level, Text("*"))] } else { [] }
 }
 
-fn Setup.empty_record(self) -> SharedRecord {
-  SharedRecord.new(@keyed_lists(), @sets(), @whole_objects())
-}
-
-fn Setup.restored(self, config: SharedRecord) -> SharedRecord {
-  SharedRecord.restore(
-    config.record(),
-    config.ownership(),
-    @keyed_lists(),
-    @sets(),
-    @whole_objects(),
-  )
+fn Setup.rules(self) -> Rules {
+  Rules { keyed_lists: @keyed_lists(), sets: @sets(), whole_objects: @whole_objects() }
 }
 
 fn Setup.object_node(self, label: Str, members: Members, level: Int) -> Node {
@@ -313,7 +303,7 @@ test "the record and its owners are what the declarations add up to" (
   submissions: List<Submission>,
 ) {
   setup = each_setup()
-  var config = setup.empty_record(), model = Model { record: empty_root() }
+  var config = setup.rules().empty_record(), model = Model { record: empty_root() }
   for submission in submissions {
     submit_to_both(edit config, edit model, setup, submission)
     expect config.record() == model.record.json()
@@ -329,10 +319,10 @@ test "a record that's restored after each submission behaves the same" (
   submissions: List<Submission>,
 ) {
   setup = each_setup()
-  var config = setup.empty_record(), model = Model { record: empty_root() }
+  var config = setup.rules().empty_record(), model = Model { record: empty_root() }
   for submission in submissions {
     submit_to_both(edit config, edit model, setup, submission)
-    config = setup.restored(config)
+    config = setup.rules().restored(config)
     expect config.record() == model.record.json()
     expect config.ownership().map((path, owners) => (path, owners))
       == sorted_rows(model.ownership())

@@ -4,7 +4,7 @@ import fieldowners {
   Conflict, Conflicts, KeyedList, Mismatch, Ownership, PartsDiffer, Place, SharedRecord,
 }
 import json
-import ./helpers { env, rows }
+import ./helpers { Rules, env, rows }
 
 // This was saved before there were sets, whole objects or defaults.
 const saved_record = `{"tags":["x"],"ports":[{"port":80}],"selector":{"b":1,"a":2}}`
@@ -18,12 +18,10 @@ const new_lists: List<KeyedList> = [
   KeyedList { at: ["ports"], key: ["port", "protocol"], defaults: [("protocol", :text("TCP"))] },
 ]
 
+const new_rules = Rules { keyed_lists: new_lists, sets: [["tags"]], whole_objects: [["selector"]] }
+
 fn saved() -> SharedRecord {
   SharedRecord.restore(saved_record, json.decode<Ownership>(saved_ownership), old_lists)
-}
-
-fn moved(before: SharedRecord) -> SharedRecord {
-  before.move_to(new_lists, sets: [["tags"]], whole_objects: [["selector"]])
 }
 
 // Returns what the caller of a refused move is told.
@@ -52,9 +50,9 @@ test "a default for a member that's already in the key needs no move" {
 }
 
 test "each writer keeps what it owned under the new rules" {
-  expect moved(saved()).record()
+  expect new_rules.moved(saved()).record()
     == `{"tags":["x"],"ports":[{"port":80,"protocol":"TCP"}],"selector":{"a":2,"b":1}}`
-  expect rows(moved(saved())) == [
+  expect rows(new_rules.moved(saved())) == [
     `ports: ann`,
     `ports[port=80,protocol="TCP"]: ann`,
     `ports[port=80,protocol="TCP"].port: ann`,
@@ -67,10 +65,12 @@ test "each writer keeps what it owned under the new rules" {
 
 test "a blended object can't become whole, nor a list with a repeat a set" {
   blended = saved().submit("cat", `{"selector":{"c":3}}`)
-  expect moved(blended) fails Conflicts { fields: [Conflict { path: "selector", owners: ["bot"] }] }
+  expect new_rules.moved(blended) fails Conflicts {
+    fields: [Conflict { path: "selector", owners: ["bot"] }],
+  }
 
   repeating = SharedRecord.new().submit("ann", `{"tags":["x","x"]}`)
-  expect moved(repeating) fails json.Error { path: "tags[1]", .. }
+  expect new_rules.moved(repeating) fails json.Error { path: "tags[1]", .. }
 }
 
 test "a longer key can't split an item, so its owners have to agree on that key first" {
@@ -109,14 +109,13 @@ test "a move only fills in defaults and sorts what's owned whole, and can then b
   zeds = `{"tags":["b","a"],"selector":{"y":1,"x":2},`
     + `"ports":[{"port":443},{"port":80,"protocol":"TCP"}]}`
   anns = `{"n":1,"ports":[{"port":80,"open":true}]}`
-  after = moved(SharedRecord.new(old_lists).submit("zed", zeds).submit("ann", anns))
+  after = new_rules.moved(SharedRecord.new(old_lists).submit("zed", zeds).submit("ann", anns))
   expect after.record()
     == `{"tags":["b","a"],"selector":{"x":2,"y":1},`
       + `"ports":[{"port":443,"protocol":"TCP"},{"port":80,"protocol":"TCP","open":true}],"n":1}`
   expect rows(after).has(`ports[port=80,protocol="TCP"].protocol: ann zed`)
 
-  restored =
-    SharedRecord.restore(after.record(), after.ownership(), new_lists, [["tags"]], [["selector"]])
+  restored = new_rules.restored(after)
   expect restored.record() == after.record() and rows(restored) == rows(after)
 }
 
@@ -167,7 +166,9 @@ test "the limit on paths is for each part, as it is for each declaration" {
 }
 
 test "later submissions follow the new rules, even if the record was empty" {
-  after = moved(SharedRecord.new()).submit("ann", `{"tags":["a"]}`).submit("bot", `{"tags":["b"]}`)
+  after = new_rules.moved(SharedRecord.new())
+    .submit("ann", `{"tags":["a"]}`)
+    .submit("bot", `{"tags":["b"]}`)
   expect after.record() == `{"tags":["a","b"]}`
 }
 

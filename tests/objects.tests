@@ -1,6 +1,6 @@
 import fieldowners { Conflicts, SharedRecord, UnnamedWriter }
 import json
-import ./helpers { conflicts, owners }
+import ./helpers { Rules, conflicts, owners }
 
 test "writers maintain different parts of one object" {
   config = SharedRecord.new()
@@ -53,7 +53,7 @@ test "writers whose names only look alike are different writers" {
   config = SharedRecord.new().submit("ann", `{"a": 1}`).submit(other, `{"b": 1}`)
   expect config.record() == `{"a":1,"b":1}` and config.owned_by(other) == `{"b":1}`
   expect owners(config, "b") == other and conflicts(config, other, `{"a": 2}`) == "a: ann"
-  expect SharedRecord.restore(config.record(), config.ownership()).ownership() == config.ownership()
+  expect Rules {}.restored(config).ownership() == config.ownership()
 }
 
 test "force takes the fields that conflict, and shares those that agree" {

@@ -1,5 +1,5 @@
 import fieldowners { KeyedList, Place, SharedRecord }
-import ./helpers { env, has_same_order, owners, plain_order, rows }
+import ./helpers { Rules, env, has_same_order, owners, plain_order, rows }
 
 const keyed_lists: List<KeyedList> = [KeyedList { at: ["env"], key: ["name"] }]
 
@@ -28,14 +28,12 @@ test "my items trade places around another writer's, and then pass it if I share
 }
 
 test "a record is restored in its saved order, and a removed item leaves no place to trade" {
-  whole_objects = each_whole_objects()
-  saved = SharedRecord.new(keyed_lists, [], whole_objects)
-    .submit("ann", env("a"))
-    .submit("bot", env("x"))
-    .submit("ann", env("a b c"))
+  rules = Rules { keyed_lists, whole_objects: each_whole_objects() }
+  saved =
+    rules.empty_record().submit("ann", env("a")).submit("bot", env("x")).submit("ann", env("a b c"))
   expect saved.record() == env("a x b c")
 
-  config = SharedRecord.restore(saved.record(), saved.ownership(), keyed_lists, [], whole_objects)
+  config = rules.restored(saved)
   expect config.record() == env("a x b c")
   expect config.submit("ann", env("c b")).record() == env("x c b")
 }
@@ -242,8 +240,8 @@ fn names_in(record: Str) -> List<Text> {
 test "longer lists are ordered as the plain way has it, as writers share and take items" (
   submissions: List<Submission>,
 ) {
-  whole_objects: List<Place> = [["env"]]
-  var config = SharedRecord.new(keyed_lists, [], whole_objects)
+  rules = Rules { keyed_lists, whole_objects: [["env"]] }
+  var config = rules.empty_record()
   for submission in submissions {
     writer = submission.writer.name
     items = Map.of_pairs(submission.items)
@@ -262,8 +260,7 @@ test "longer lists are ordered as the plain way has it, as writers share and tak
     expect config.submit(writer, declaration).record() == config.record()
 
     if submission.is_restored {
-      config =
-        SharedRecord.restore(config.record(), config.ownership(), keyed_lists, [], whole_objects)
+      config = rules.restored(config)
       expect names_in(config.record()) == after
     }
   }

@@ -2,7 +2,7 @@
 
 import fieldowners { KeyedList, SharedRecord }
 import json
-import ./helpers { awkward_texts, owners }
+import ./helpers { Rules, awkward_texts, owners }
 
 // Returns an object that has each of these members, with the same value.
 fn object(names: [Text], value: Str) -> Text {
@@ -27,7 +27,7 @@ test "a member that's named like another field's path is a field of its own" {
   expect anns.ownership().keys().sorted() == (lookalikes + [Text("pods")]).sorted()
 
   config = anns.submit("bot", object(lookalikes, "2"))
-  restored = SharedRecord.restore(config.record(), config.ownership(), keyed_lists)
+  restored = Rules { keyed_lists }.restored(config)
   for path in lookalikes {
     expect owners(config, path) == "ann" and owners(config, json.quote(path)) == "bot"
   }
@@ -45,5 +45,5 @@ test "every pair of short names makes a path of its own" {
   names = awkward_texts(2)
   config = SharedRecord.new().submit("ann", object(names, object(names, "1")))
   expect config.ownership().size == names.size + names.size * names.size
-  expect SharedRecord.restore(config.record(), config.ownership()).record() == config.record()
+  expect Rules {}.restored(config).record() == config.record()
 }

@@ -1,6 +1,6 @@
 import fieldowners { KeyedList, Mismatch, MismatchProblem, Ownership, SharedRecord }
 import json
-import ./helpers { conflicts }
+import ./helpers { Rules, conflicts }
 
 fn keyed_lists() -> List<KeyedList> { [KeyedList { at: ["pods"], key: ["id"] }] }
 
@@ -46,16 +46,10 @@ test "a field that was added behind the table's back is refused" {
 }
 
 test "a record is refused if its items were keyed differently" {
-  expect SharedRecord.restore(sample().record(), sample().ownership()) fails Mismatch {
-    path: "pods[id=1]",
-    problem: :not_in_record,
-  }
+  expect Rules {}.restored(sample()) fails Mismatch { path: "pods[id=1]", problem: :not_in_record }
 
-  by_cpu = [KeyedList { at: ["pods"], key: ["cpu"] }]
-  expect SharedRecord.restore(sample().record(), sample().ownership(), by_cpu) fails json.Error {
-    path: "pods[1].cpu",
-    ..,
-  }
+  by_cpu = Rules { keyed_lists: [KeyedList { at: ["pods"], key: ["cpu"] }] }
+  expect by_cpu.restored(sample()) fails json.Error { path: "pods[1].cpu", .. }
 }
 
 test "an item's owner has to own every member of its key" {
@@ -137,5 +131,5 @@ test "a record of the greatest depth, with an item at the bottom, can be restore
   record = `{"a":`.repeat(98) + `[{"id":1}]` + "}".repeat(98)
   config = SharedRecord.new(lists).submit("ann", record)
   expect config.ownership().size == 100
-  expect SharedRecord.restore(config.record(), config.ownership(), lists).record() == record
+  expect Rules { keyed_lists: lists }.restored(config).record() == record
 }

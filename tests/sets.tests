@@ -2,7 +2,7 @@ import fieldowners { KeyedList, Mismatch, Place, SharedRecord }
 import json
 import sim
 import tasks
-import ./helpers { awkward_texts, complaint, conflicts, owners, rows }
+import ./helpers { Rules, awkward_texts, complaint, conflicts, owners, rows }
 
 test "writers each keep their entries in a set" {
   both = SharedRecord.new(sets: [["finalizers"]])
@@ -70,10 +70,10 @@ test "sets may be inside keyed items, and are restored only under their rules" {
   expect config.record() == record
   expect owners(config, `containers[name="web"].caps[="TIME"]`) == "bot"
 
-  restored = SharedRecord.restore(record, config.ownership(), lists, sets)
+  restored = Rules { keyed_lists: lists, sets }.restored(config)
   expect restored.record() == record and rows(restored) == rows(config)
   expect restored.submit("ann", `{}`).record() == `{"containers":[{"name":"web","caps":["TIME"]}]}`
-  expect SharedRecord.restore(record, config.ownership(), lists) fails Mismatch { .. }
+  expect Rules { keyed_lists: lists }.restored(config) fails Mismatch { .. }
 
   var struck = config.ownership()
   struck[`containers[name="web"].caps`] = ["ann"]
@@ -88,7 +88,7 @@ test "every short string is an entry of its own" {
   record = "\{\"a\":{json.encode(texts)}}"
   config = SharedRecord.new(sets: [["a"]]).submit("ann", record)
   expect config.record() == record and config.ownership().size == 1 + texts.size
-  expect SharedRecord.restore(record, config.ownership(), sets: [["a"]]).record() == record
+  expect Rules { sets: [["a"]] }.restored(config).record() == record
 }
 
 test "the limits on paths and depth cover sets" {
