@@ -2,6 +2,7 @@
 // share the same list as one value.
 
 import fieldowners { KeyedList, SharedRecord }
+import ./checks { check }
 
 const item_count = 100_000
 
@@ -9,10 +10,6 @@ const item_count = 100_000
 fn pods(members: Str) -> Text {
   items = List.filled_by(item_count, id => "\{\"id\":{id},{members}}")
   `{"pods":[` + items.join(",") + "]}"
-}
-
-fn check(is_true: Bool, what: Str) {
-  if not is_true { panic("expected that {what}") }
 }
 
 fn main() {

@@ -3,6 +3,7 @@
 // ones.
 
 import fieldowners { KeyedList, SharedRecord }
+import ./checks { check }
 
 const count = 50_000
 
@@ -11,10 +12,6 @@ fn env(names: [Text]) -> Text {
 }
 
 fn with_new_ahead(names: [Text]) -> List<Text> { names.flat_map(name => ["new-{name}", name]) }
-
-fn check(is_true: Bool, what: Str) {
-  if not is_true { panic("expected that {what}") }
-}
 
 fn main() {
   names = List.filled_by(count, at => "{at}")

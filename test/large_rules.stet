@@ -2,6 +2,7 @@
 // list is moved to such a key.
 
 import fieldowners { KeyedList, Place, SharedRecord }
+import ./checks { check }
 
 const count = 100_000
 
@@ -9,10 +10,6 @@ const count = 100_000
 fn list_of(pattern: Str, first: Int, size: Size) -> Text {
   items = List.filled_by(size, at => pattern.replace("N", "{first + at}"))
   `{"a":[` + items.join(",") + "]}"
-}
-
-fn check(is_true: Bool, what: Str) {
-  if not is_true { panic("expected that {what}") }
 }
 
 // Half of each writer's list is in the other's too.

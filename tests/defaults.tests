@@ -1,17 +1,12 @@
-import fieldowners { KeyDefault, KeyedList, Mismatch, Place, SharedRecord }
+import fieldowners { KeyDefault, KeyedList, Mismatch, SharedRecord }
 import json
 import sim
 import tasks
-import ./helpers { Rules, owners, rows }
+import ./helpers { Rules, apart_or_whole, owners, rows }
 
 const ports: List<KeyedList> = [
   KeyedList { at: ["ports"], key: ["port", "protocol"], defaults: [("protocol", :text("TCP"))] },
 ]
-
-// Runs a test with the items owned member by member, and again with them owned whole.
-fn apart_or_whole() -> List<Place> {
-  if each(false, true) { [["*"]] } else { [] }
-}
 
 test "an item that leaves out a member of its key gets the default" {
   config = SharedRecord.new(ports)
@@ -31,7 +26,7 @@ test "equal keys, a null and a missing member with no default are still refused"
     (`{"ports":[{"protocol":"TCP"}]}`, "ports[0].port"),
   )
 
-  empty = SharedRecord.new(ports, whole_objects: apart_or_whole())
+  empty = SharedRecord.new(ports, whole_objects: apart_or_whole(["*"]))
   expect empty.submit("ann", declaration) fails json.Error { path: path, .. }
 }
 
@@ -56,7 +51,7 @@ test "several defaults go in the key's order, and may make up a whole item" {
     == `{"a":[{"\"":"\n","x":true,"z":80}]}`
 
   // Only an object in the list is an item.
-  empty = SharedRecord.new(lists, whole_objects: apart_or_whole())
+  empty = SharedRecord.new(lists, whole_objects: apart_or_whole(["*"]))
   expect empty.submit("ann", `{"a":{}}`).record() == `{"a":{}}`
   expect empty.submit("ann", `{"a":[null]}`) fails json.Error { path: "a[0]", .. }
 }
@@ -70,7 +65,7 @@ test "leaving out any default agrees with writing it out" (text: Text, digits: I
   )
 
   lists = [KeyedList { at: ["a"], key: ["k"], defaults: [("k", value)] }]
-  empty = SharedRecord.new(lists, whole_objects: apart_or_whole())
+  empty = SharedRecord.new(lists, whole_objects: apart_or_whole(["*"]))
   (short, long) = (`{"a":[{"z":1}]}`, `{"a":[{"z":1,"k":` + written + "}]}")
   (left_out, written_out) = (empty.submit("ann", short), empty.submit("ann", long))
   expect left_out.record() == written_out.record() and rows(left_out) == rows(written_out)
@@ -80,7 +75,7 @@ test "leaving out any default agrees with writing it out" (text: Text, digits: I
 test "a member that a rule repeats is filled in once, with its first default" {
   defaults: List<(Text, KeyDefault)> = [("k", :number("1")), ("k", :number("2"))]
   lists = [KeyedList { at: ["a"], key: ["k", "k"], defaults }]
-  config = SharedRecord.new(lists, whole_objects: apart_or_whole()).submit("ann", `{"a":[{}]}`)
+  config = SharedRecord.new(lists, whole_objects: apart_or_whole(["*"])).submit("ann", `{"a":[{}]}`)
   expect config.record() == `{"a":[{"k":1}]}`
 }
 
@@ -93,7 +88,7 @@ test "only the first keyed list that matches gives defaults" {
 }
 
 test "a record that's being restored gets its defaults" {
-  whole_objects = apart_or_whole()
+  whole_objects = apart_or_whole(["*"])
   short = `{"ports":[{"port":53}]}`
   config = SharedRecord.new(ports, [], whole_objects).submit("ann", short)
   restored = SharedRecord.restore(short, config.ownership(), ports, [], whole_objects)
@@ -112,7 +107,7 @@ test "a restored item's owner has to own its default" {
 }
 
 test "a default counts toward the limit on paths" {
-  empty = SharedRecord.new(ports, whole_objects: apart_or_whole())
+  empty = SharedRecord.new(ports, whole_objects: apart_or_whole(["*"]))
   paths = empty.submit("ann", `{"ports":[{"port":53,"protocol":"TCP"}]}`).ownership().keys()
   size = paths.join("").size
   short = `{"ports":[{"port":53}]}`

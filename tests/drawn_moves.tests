@@ -2,7 +2,7 @@
 
 import fieldowners { Conflicts, KeyedList, PartsDiffer, Place, SharedRecord }
 import json
-import ./helpers { Rules }
+import ./helpers { Rules, object_of, uniform_object }
 
 // What `ports` is keyed by, if anything. A protocol in the key defaults to TCP.
 type PortKey = unkeyed | port | protocol | both
@@ -52,32 +52,29 @@ data Port { number: PortNumber, is_udp: Bool?, is_open: Bool, tags: List<Letter>
 data Part { tags: List<Letter>?, ports: List<Port>, selector: List<Letter>? }
 type Parts = [Part; 3]
 
-fn object_of(members: List<(Text, Text)>) -> Text {
-  "\{" + Map.of_pairs(members).map((name, value) => "\"{name}\":{value}").join(",") + "}"
-}
-
 fn tags_of(letters: [Letter]) -> Text {
   json.encode(Set.of(letters.map(letter => Text(letter.name))).keys())
 }
 
 fn Port.json(self) -> Text {
-  var members: List<(Text, Text)> = [("port", "{@number}")]
+  var members = Map<Text, Text>()
+  members["port"] = "{@number}"
   if @is_udp is some(is_udp) {
-    members.push(("protocol", if is_udp { `"UDP"` } else { `"TCP"` }))
+    members["protocol"] = if is_udp { `"UDP"` } else { `"TCP"` }
   }
 
-  if @is_open { members.push(("open", "true")) }
-  if @tags is some(letters) { members.push(("tags", tags_of(letters))) }
+  if @is_open { members["open"] = "true" }
+  if @tags is some(letters) { members["tags"] = tags_of(letters) }
   object_of(members)
 }
 
 fn Part.json(self) -> Text {
-  var members = List<(Text, Text)>()
-  if @tags is some(letters) { members.push(("tags", tags_of(letters))) }
+  var members = Map<Text, Text>()
+  if @tags is some(letters) { members["tags"] = tags_of(letters) }
   items = Map.of(@ports, port => (port.number, port.json())).values()
-  members.push(("ports", "[{items.join(",")}]"))
+  members["ports"] = "[{items.join(",")}]"
   if @selector is some(letters) {
-    members.push(("selector", object_of(letters.map(letter => (letter.name, "1")))))
+    members["selector"] = uniform_object(letters.map(letter => Text(letter.name)), "1")
   }
 
   object_of(members)

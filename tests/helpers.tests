@@ -21,6 +21,11 @@ pub fn Rules.moved(self, before: SharedRecord) -> SharedRecord {
   before.move_to(@keyed_lists, @sets, @whole_objects)
 }
 
+// Runs a test with what's at this place owned member by member, and again with it owned whole.
+pub fn apart_or_whole(place: Place) -> List<Place> {
+  if each(false, true) { [place] } else { [] }
+}
+
 // Lists a field's owners, as in "ann bot".
 pub fn owners(config: SharedRecord, path: Str) -> Text {
   (config.ownership().get(path) else []).join(" ")
@@ -52,6 +57,16 @@ pub fn awkward_texts(length: Size) -> List<Text> {
   if length == 0 { return [""] }
   shorter = awkward_texts(length - 1)
   [Text("")] + `aA1 é.[]=,"\`.char_list().flat_map(first => shorter.map(rest => "{first}{rest}"))
+}
+
+// Returns an object that has these members, whose values are JSON.
+pub fn object_of(members: Map<Text, Text>) -> Text {
+  "\{" + members.map((name, value) => "{json.quote(name)}:{value}").join(",") + "}"
+}
+
+// Returns an object that has each of these members once, with the same value.
+pub fn uniform_object(names: [Text], value: Str) -> Text {
+  object_of(Map.of(names, name => (name, Text(value))))
 }
 
 // Returns a declaration with an item for each word.

@@ -1,10 +1,10 @@
 // Moves a saved record to new rules, as README.md says to.
 
 import fieldowners {
-  Conflict, Conflicts, KeyedList, Mismatch, Ownership, PartsDiffer, Place, SharedRecord,
+  Conflict, Conflicts, KeyedList, Mismatch, Ownership, PartsDiffer, SharedRecord,
 }
 import json
-import ./helpers { Rules, env, rows }
+import ./helpers { Rules, apart_or_whole, env, rows }
 
 // This was saved before there were sets, whole objects or defaults.
 const saved_record = `{"tags":["x"],"ports":[{"port":80}],"selector":{"b":1,"a":2}}`
@@ -123,8 +123,7 @@ test "an item can't be split by a writer who only has its key, or when it become
   before = SharedRecord.new(old_lists)
     .submit("ann", `{"ports":[{"port":53,"protocol":"UDP"}]}`)
     .submit("bot", `{"ports":[{"port":53}]}`)
-  whole_objects: List<Place> = if each(false, true) { [["ports"]] } else { [] }
-  expect before.move_to(new_lists, [], whole_objects) fails PartsDiffer {
+  expect before.move_to(new_lists, [], apart_or_whole(["ports"])) fails PartsDiffer {
     path: `ports[port=53,protocol="TCP"]`,
   }
 }

@@ -1,15 +1,11 @@
-import fieldowners { KeyedList, Place, SharedRecord }
-import ./helpers { Rules, env, has_same_order, owners, plain_order, rows }
+import fieldowners { KeyedList, SharedRecord }
+import ./helpers { Rules, apart_or_whole, env, has_same_order, owners, plain_order, rows }
 
 const keyed_lists: List<KeyedList> = [KeyedList { at: ["env"], key: ["name"] }]
 
 // Items are ordered alike whether or not they're owned whole.
-fn each_whole_objects() -> List<Place> {
-  if each(false, true) { [["env"]] } else { [] }
-}
-
 fn empty() -> SharedRecord {
-  SharedRecord.new(keyed_lists, whole_objects: each_whole_objects())
+  SharedRecord.new(keyed_lists, whole_objects: apart_or_whole(["env"]))
 }
 
 test "a list that only I write takes my order, and keeps its owners" {
@@ -28,7 +24,7 @@ test "my items trade places around another writer's, and then pass it if I share
 }
 
 test "a record is restored in its saved order, and a removed item leaves no place to trade" {
-  rules = Rules { keyed_lists, whole_objects: each_whole_objects() }
+  rules = Rules { keyed_lists, whole_objects: apart_or_whole(["env"]) }
   saved =
     rules.empty_record().submit("ann", env("a")).submit("bot", env("x")).submit("ann", env("a b c"))
   expect saved.record() == env("a x b c")

@@ -2,12 +2,7 @@
 
 import fieldowners { KeyedList, SharedRecord }
 import json
-import ./helpers { Rules, awkward_texts, owners }
-
-// Returns an object that has each of these members, with the same value.
-fn object(names: [Text], value: Str) -> Text {
-  "\{" + names.map(name => "{json.quote(name)}:{value}").join(",") + "}"
-}
+import ./helpers { Rules, awkward_texts, owners, uniform_object }
 
 test "a name is quoted unless it's all ASCII letters, digits, dashes and underscores" {
   plain = "abcdefghijklmnopqrstuvwxyzABCDEFGHIJKLMNOPQRSTUVWXYZ0123456789-_"
@@ -15,7 +10,8 @@ test "a name is quoted unless it's all ASCII letters, digits, dashes and undersc
     character = "{Char(u8(code))}"
     for name in [character, "a{character}", "{character}a"] {
       expected = if plain.contains(character) { name } else { json.quote(name) }
-      expect SharedRecord.new().submit("ann", object([name], "1")).ownership().keys() == [expected]
+      expect SharedRecord.new().submit("ann", uniform_object([name], "1")).ownership().keys()
+        == [expected]
     }
   }
 }
@@ -26,13 +22,13 @@ test "a member that's named like another field's path is a field of its own" {
   lookalikes: List<Text> = ["pods[id=1]", "pods[id=1].id", `"a b"`, `"a b".""`]
   expect anns.ownership().keys().sorted() == (lookalikes + [Text("pods")]).sorted()
 
-  config = anns.submit("bot", object(lookalikes, "2"))
+  config = anns.submit("bot", uniform_object(lookalikes, "2"))
   restored = Rules { keyed_lists }.restored(config)
   for path in lookalikes {
     expect owners(config, path) == "ann" and owners(config, json.quote(path)) == "bot"
   }
 
-  expect restored.submit("ann", `{}`).record() == object(lookalikes, "2")
+  expect restored.submit("ann", `{}`).record() == uniform_object(lookalikes, "2")
 }
 
 test "the name of a key is quoted like any other" {
@@ -43,7 +39,7 @@ test "the name of a key is quoted like any other" {
 
 test "every pair of short names makes a path of its own" {
   names = awkward_texts(2)
-  config = SharedRecord.new().submit("ann", object(names, object(names, "1")))
+  config = SharedRecord.new().submit("ann", uniform_object(names, uniform_object(names, "1")))
   expect config.ownership().size == names.size + names.size * names.size
   expect Rules {}.restored(config).record() == config.record()
 }
