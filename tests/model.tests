@@ -299,13 +299,12 @@ fn submit_to_both(
   expect again.ownership().entry_list() == config.ownership().entry_list()
 }
 
-test "the record and its owners are what the declarations add up to" (
-  submissions: List<Submission>,
-) {
+fn compare_with_model(submissions: [Submission], is_restored_each_time: Bool) {
   setup = each_setup()
   var config = setup.rules().empty_record(), model = Model { record: empty_root() }
   for submission in submissions {
     submit_to_both(edit config, edit model, setup, submission)
+    if is_restored_each_time { config = setup.rules().restored(config) }
     expect config.record() == model.record.json()
     expect config.ownership().map((path, owners) => (path, owners))
       == sorted_rows(model.ownership())
@@ -315,16 +314,15 @@ test "the record and its owners are what the declarations add up to" (
   }
 }
 
+// As one test with an `each`, these two would get little over half as many runs.
+test "the record and its owners are what the declarations add up to" (
+  submissions: List<Submission>,
+) {
+  compare_with_model(submissions, is_restored_each_time: false)
+}
+
 test "a record that's restored after each submission behaves the same" (
   submissions: List<Submission>,
 ) {
-  setup = each_setup()
-  var config = setup.rules().empty_record(), model = Model { record: empty_root() }
-  for submission in submissions {
-    submit_to_both(edit config, edit model, setup, submission)
-    config = setup.rules().restored(config)
-    expect config.record() == model.record.json()
-    expect config.ownership().map((path, owners) => (path, owners))
-      == sorted_rows(model.ownership())
-  }
+  compare_with_model(submissions, is_restored_each_time: true)
 }
