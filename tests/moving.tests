@@ -213,3 +213,24 @@ test "a move takes the parts in the order of their writers' names" {
     fields: [Conflict { path: "selector", owners: ["ann"] }],
   }
 }
+
+test "a list can be keyed later" {
+  declaration = `{"pods":[{"id":1},{"id":2}]}`
+  unkeyed = SharedRecord.new().submit("ann", declaration).submit("bot", declaration)
+  keyed = unkeyed.move_to([KeyedList { at: ["pods"], key: ["id"] }])
+  expect keyed.record() == declaration and keyed.ownership()["pods[id=2]"] == ["ann", "bot"]
+}
+
+test "what writers own may not fit a list that's keyed another way, or no longer keyed" {
+  before = SharedRecord.new([KeyedList { at: ["pods"], key: ["id"] }])
+    .submit("ann", `{"pods": [{"id": 2, "image": "web"}, {"id": 1}]}`)
+    .submit("bot", `{"pods": [{"id": 2, "cpu": 4}]}`)
+  expect before.move_to() fails Conflicts { fields: [Conflict { path: "pods", owners: ["ann"] }] }
+
+  // Ann's part is refused first. Once she drops her item that has no image, Bot's is.
+  by_image = [KeyedList { at: ["pods"], key: ["image"] }]
+  expect before.move_to(by_image) fails json.Error { path: "pods[1].image", .. }
+
+  mended = before.submit("ann", `{"pods": [{"id": 2, "image": "web"}]}`)
+  expect mended.move_to(by_image) fails json.Error { path: "pods[0].image", .. }
+}

@@ -106,26 +106,6 @@ test "an ownership from another save is accepted if it has the same paths" {
   expect SharedRecord.restore(later.record(), earlier.ownership()).owned_by("ann") == `{"n":5}`
 }
 
-test "a list can be keyed later, by submitting what each writer owns to a new record" {
-  declaration = `{"pods":[{"id":1},{"id":2}]}`
-  unkeyed = SharedRecord.new().submit("ann", declaration).submit("bot", declaration)
-
-  var keyed = SharedRecord.new(keyed_lists())
-  for writer in ["ann", "bot"] { keyed = keyed.submit(writer, unkeyed.owned_by(writer)) }
-  expect keyed.record() == declaration and keyed.ownership()["pods[id=2]"] == ["ann", "bot"]
-}
-
-test "what writers own may not fit a list that's keyed another way, or no longer keyed" {
-  by_image = SharedRecord.new([KeyedList { at: ["pods"], key: ["image"] }])
-  expect by_image.submit("bot", sample().owned_by("bot")) fails json.Error {
-    path: "pods[0].image",
-    ..,
-  }
-
-  unkeyed = SharedRecord.new().submit("ann", sample().owned_by("ann"))
-  expect conflicts(unkeyed, "bot", sample().owned_by("bot")) == "pods: ann"
-}
-
 test "a record of the greatest depth, with an item at the bottom, can be restored" {
   lists = [KeyedList { at: List.filled(98, Text("a")), key: ["id"] }]
   record = `{"a":`.repeat(98) + `[{"id":1}]` + "}".repeat(98)
