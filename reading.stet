@@ -138,8 +138,6 @@ fn Reader.declare_defaults(edit self, item: json.Node, keyed: KeyedList) fails j
   claim if succeeds { @has_filled_in(keyed, keyed.key, old @declaration) }
 
   for done, name in keyed.key {
-    invariant @is_back_at(old self)
-
     // Only the members so far have been filled in.
     invariant @has_filled_in(keyed, keyed.key[..done], old @declaration)
 

@@ -10,9 +10,8 @@ internal proof fn only_one_listing(config: SharedRecord, a: Ownership, b: Owners
   require config.is_listed_in(a), config.is_listed_in(b)
   claim a == b
 
-  // Each has all of the other's rows.
-  listing_is_within(config, a, b)
-  listing_is_within(config, b, a)
+  listing_is_within(config, a, b)  // `b` has all of `a`'s rows.
+  listing_is_within(config, b, a)  // And it has no others.
 }
 
 proof fn listing_is_within(config: SharedRecord, a: Ownership, b: Ownership) {

@@ -31,7 +31,7 @@ pub proof fn name_ends_clearly(a: [u8], after_a: [u8], b: [u8], after_b: [u8]) {
 
   // The first byte says whether it's quoted, and a word ends at the first byte that isn't its own.
   name_starts_clearly(a)
-  name_starts_clearly(b)
+  name_starts_clearly(b)  // The same byte starts both, so both are quoted or neither is.
   if not is_word(a) { quoted_ends_clearly(a, after_a, b, after_b) }
 }
 
@@ -105,8 +105,5 @@ pub proof fn key_starts_clearly(key: Key) {
     if members.size > 0 {
       key_spelling(members).size > 0 and key_spelling(members)[0] != '='
     }
-  } by {
-    key_from_front(members)
-    name_starts_clearly(members[0].name)
   }
 }
