@@ -469,11 +469,6 @@ proof fn all_items_are_ordered(
       item_paths(declaration.values.keys()),
       (a, b) => not are_items_of(list, a, b) or after.precedes(a, b),
     )
-    pairs_of_filter(
-      declaration.values.keys(),
-      path => path.last() is some(:item(_)),
-      (a, b) => not are_items_of(list, a, b) or after.precedes(a, b),
-    )
   }
 }
 
