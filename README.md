@@ -62,7 +62,7 @@ Three kinds of rule change that:
 
 A rule says where it applies by a `Place`, which is the names of the members that lead there. A place passes through keyed items, and `"*"` stands for any one member. So `KeyedList { at: ["containers", "ports"], key: ["port", "protocol"] }` keys the ports of every container by two members. An empty place panics.
 
-A member of a key may have a default, such as `:text("TCP")`, `:number("80")` or `:bool(true)`. An item that leaves the member out is read as though it ended with it, so the member is in the record and the writer owns it. A null there is still refused. A default for a member that isn't in the key panics.
+A member of a key may have a default, which is a string, a number or a boolean, written as `:text("TCP")`, `:number("80")` or `:bool(true)`. An item that leaves the member out is read as though it ended with it, so the member is in the record and the writer owns it. A null there is still refused. A default for a member that isn't in the key panics.
 
 ```stet
 import acme/fieldowners { Conflicts, KeyedList, Place, SharedRecord }
